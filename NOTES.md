@@ -1,0 +1,14 @@
+# Notes
+
+## Open questions
+- **Who states the policy for parallel edges and self-loops?** Taken as both. The caller states one wherever merging nodes can create them. Every other construction has one fixed policy, which README.md states.
+- **Which products?** Taken as the Cartesian, tensor and strong products, the three whose paths translate to a path in each original. The lexicographic product's don't, and it's left out.
+- **Which union?** Both: one that keeps the two graphs apart, and one that merges nodes with the same key.
+
+## Rules that must always hold
+1. Every node and edge of a derived graph names what produced it, and that really does produce it.
+2. I never get a graph that's over my size limit, and I'm refused before it's built.
+3. I'm never refused for size when the graph would have fit.
+4. The predicted node and edge counts are exactly those of the graph that I then get.
+5. No edge is lost or made up: parallel edges and self-loops go only where the stated policy says.
+6. A path that's translated back is a real path in the original, and goes the same way.
