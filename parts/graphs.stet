@@ -1,0 +1,81 @@
+// The graph that every construction takes and returns.
+
+part of graphops
+
+pub type Direction = directed | undirected
+
+// In an undirected graph, `from` and `to` are just the two ends, in the order they were given.
+pub data Edge<E: Owned> { from: Size, to: Size, data: E }
+
+// Nodes and edges are numbered from 0, in the order they were added. A graph may have self-loops
+// and parallel edges.
+pub type Graph<N: Owned, E: Owned> {
+  pub readonly direction: Direction,
+  pub readonly nodes: List<N>,
+  pub readonly edges: List<Edge<E>>,
+}
+  claim every edge in @edges { edge.from < @nodes.size and edge.to < @nodes.size }
+
+pub data NoSuchNode { node: Int }
+
+NoSuchNode is Shown {
+  fn text(self) -> Text { "the graph has no node {@node}" }
+}
+
+// Makes a graph with these nodes and no edges.
+pub fn Graph.new(direction: Direction, take nodes: List<N> = []) -> Graph<N, E> {
+  Graph { direction, nodes, edges: [] }
+}
+
+// Makes a graph from its nodes, and a `(from, to, data)` for each edge.
+pub fn Graph.of(
+  direction: Direction,
+  take nodes: List<N>,
+  take edges: List<(Int, Int, E)>,
+) -> Graph<N, E> fails NoSuchNode {
+  var graph = Graph<N, E>.new(direction, nodes)
+  for (from, to, data) in take edges { _ = graph.add_edge(from, to, data) }
+  graph
+}
+
+// Returns the new node's number.
+pub fn Graph.add_node(edit self, take data: N) -> Size {
+  @nodes.push(data)
+  @nodes.size - 1
+}
+
+// Returns the new edge's number.
+pub fn Graph.add_edge(edit self, from: Int, to: Int, take data: E) -> Size fails NoSuchNode {
+  if not @has_node(from) { fail NoSuchNode { node: from } }
+  if not @has_node(to) { fail NoSuchNode { node: to } }
+  @edges.push(Edge { from, to, data })
+  @edges.size - 1
+}
+
+pub fn Graph.has_node(self, node: Int) -> Bool { 0 <= node < @nodes.size }
+
+// Returns the same graph with other data, and the same numbers. On a derived graph, this replaces
+// each origin with what you make of it, such as a name or a cost.
+pub fn Graph.map<N: Owned, E: Owned, M: Owned, F: Owned>(
+  self,
+  node_data: fn(N) -> M,
+  edge_data: fn(E) -> F,
+) -> Graph<M, F> {
+  Graph {
+    direction: @direction,
+    nodes: @nodes.map(node_data),
+    edges: @edges.map(edge => Edge { from: edge.from, to: edge.to, data: edge_data(edge.data) }),
+  }
+}
+
+pub fn Edge.is_loop(self) -> Bool { @from == @to }
+
+// Whether this edge can be followed from one node to the other.
+pub fn Edge.leads(self, from: Int, to: Int, direction: Direction) -> Bool {
+  (@from == from and @to == to) or (direction is :undirected and @from == to and @to == from)
+}
+
+// Two edges are parallel if this is the same for both.
+fn Direction.ends(self, from: Size, to: Size) -> (Size, Size) {
+  if self is :undirected and to < from { (to, from) } else { (from, to) }
+}

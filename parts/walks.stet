@@ -1,0 +1,65 @@
+// Paths through a graph, which are what the constructions translate back.
+
+part of graphops
+
+// A path, which may repeat nodes and edges. `edges[i]` leads from `nodes[i]` to `nodes[i + 1]`.
+pub data Walk { nodes: List<Size>, edges: List<Size> } where nodes.size == edges.size + 1
+
+// `position` is the first place in the walk's nodes that it can't get to.
+pub data NotAWalk { position: Size }
+
+NotAWalk is Shown {
+  fn text(self) -> Text { "the walk leaves the graph at position {@position}" }
+}
+
+// The walk that stays at one node.
+pub fn Walk.at(node: Size) -> Walk { Walk { nodes: [node], edges: [] } }
+
+pub fn Walk.step(edit self, edge: Size, to: Size) {
+  @edges.push(edge)
+  @nodes.push(to)
+}
+
+pub fn Walk.end(self) -> Size { @nodes[@edges.size] }
+
+pub spec fn Graph.has_walk(self, walk: Walk) -> Bool {
+  walk.nodes[0] < @nodes.size and every at, edge in walk.edges {
+    edge < @edges.size and @edges[edge].leads(walk.nodes[at], walk.nodes[at + 1], @direction)
+  }
+}
+
+// Fails unless the walk can be followed in this graph.
+pub fn Graph.check_walk(self, walk: Walk) fails NotAWalk {
+  claim succeeds == @has_walk(walk)
+
+  if not @has_node(walk.nodes[0]) { fail NotAWalk { position: 0 } }
+  for at, number in walk.edges {
+    edge = @edges.get(number) else fail NotAWalk { position: at + 1 }
+    if not edge.leads(walk.nodes[at], walk.nodes[at + 1], @direction) {
+      fail NotAWalk { position: at + 1 }
+    }
+  }
+}
+
+// Makes a walk from its nodes alone. Of parallel edges, it takes the first. It reads every edge of
+// the graph once.
+pub fn Graph.walk_through(self, nodes: [Size]) -> Walk fails NotAWalk {
+  if nodes.is_empty() or not @has_node(nodes[0]) { fail NotAWalk { position: 0 } }
+
+  var first_edges = Map<(Size, Size), Size?>()
+  for at in 1..nodes.size {
+    first_edges[@direction.ends(nodes[at - 1], nodes[at])] = none
+  }
+
+  for number, edge in reverse @edges {
+    if edit first_edges.get(@direction.ends(edge.from, edge.to)) is some(first) { first = number }
+  }
+
+  var walk = Walk.at(nodes[0])
+  for position in 1..nodes.size {
+    ends = @direction.ends(nodes[position - 1], nodes[position])
+    walk.step(first_edges[ends] else fail NotAWalk { position }, nodes[position])
+  }
+
+  walk
+}
