@@ -6,4 +6,4 @@
 
 pub module
 
-part parts/graphs, parts/walks
+part parts/graphs, parts/walks, parts/limits, parts/products

@@ -16,6 +16,9 @@ pub type Graph<N: Owned, E: Owned> {
 }
   claim every edge in @edges { edge.from < @nodes.size and edge.to < @nodes.size }
 
+// Stands for any graph in a claim about every original. A translation never reads a graph's data.
+pub type Original = Graph<Int, Int>
+
 pub data NoSuchNode { node: Int }
 
 NoSuchNode is Shown {
@@ -75,7 +78,21 @@ pub fn Edge.leads(self, from: Int, to: Int, direction: Direction) -> Bool {
   (@from == from and @to == to) or (direction is :undirected and @from == to and @to == from)
 }
 
+// Whether following this edge backward is a second way to follow it.
+fn Edge.is_two_way(self, direction: Direction) -> Bool {
+  direction is :undirected and not @is_loop()
+}
+
+fn Graph.two_way_count(self) -> Size { @edges.count(edge => edge.is_two_way(@direction)) }
+
 // Two edges are parallel if this is the same for both.
 fn Direction.ends(self, from: Size, to: Size) -> (Size, Size) {
   if self is :undirected and to < from { (to, from) } else { (from, to) }
+}
+
+// A directed graph can't be combined with an undirected one, since the result would be neither.
+pub data MixedDirections {}
+
+MixedDirections is Shown {
+  fn text(self) -> Text { "one graph is directed and the other isn't" }
 }

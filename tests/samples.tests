@@ -1,5 +1,7 @@
 // Graphs and walks for the other tests.
-import graphops { Direction, Graph, Walk }
+import graphops { Direction, Graph, Limit, Walk }
+
+pub const roomy = Limit { nodes: 1_000_000, edges: 1_000_000 }
 
 // The data of each node and edge is its number.
 pub type Sample = Graph<Int, Int>

@@ -1,0 +1,254 @@
+// Products of two graphs. A node is a place in each graph, and an edge is a move in one or both.
+
+part of graphops
+
+pub table ProductKind | moves_one: Bool | moves_both: Bool {
+  cartesian           | true            | false
+  tensor              | false           | true
+  strong              | true            | true
+}
+
+// The origin of a product's node, which is a node of each original.
+pub data Pair { left: Size, right: Size }
+
+// What an edge of a product does in one original: it stays at a node, or follows an edge.
+pub type Motion = stays(Size) | follows(Size)
+
+// The origin of a product's edge.
+pub data Move { left: Motion, right: Motion }
+
+pub type Product { pub readonly graph: Graph<Pair, Move>, left_count: Size, right_count: Size }
+
+// The exact size of `product(left, right, kind, …)`.
+pub fn product_size<A: Owned, E: Owned, B: Owned, F: Owned>(
+  left: Graph<A, E>,
+  right: Graph<B, F>,
+  kind: ProductKind,
+) -> Counts fails MixedDirections {
+  if left.direction != right.direction { fail MixedDirections {} }
+
+  var edges: i128 = 0
+  if kind.moves_one {
+    edges += i128(left.edges.size) * right.nodes.size + i128(right.edges.size) * left.nodes.size
+  }
+
+  if kind.moves_both {
+    edges += i128(left.edges.size) * right.edges.size
+    edges += i128(left.two_way_count()) * right.two_way_count()
+  }
+
+  Counts { nodes: i128(left.nodes.size) * right.nodes.size, edges }
+}
+
+// Builds the graph whose nodes are pairs. An edge moves in exactly one of the originals
+// (:cartesian), in both (:tensor), or in either way (:strong).
+//
+// Each parallel edge and self-loop is a move of its own. Two undirected edges make two moves in
+// both, which cross like an X, or just one if either is a self-loop.
+pub fn product<A: Owned, E: Owned, B: Owned, F: Owned>(
+  left: Graph<A, E>,
+  right: Graph<B, F>,
+  kind: ProductKind,
+  limit: Limit,
+) -> Product fails MixedDirections | TooLarge {
+  claim succeeds
+    == (left.direction == right.direction and limit.allows(product_size(left, right, kind)))
+  claim if succeeds { result.graph.counts() == product_size(left, right, kind) }
+  claim if succeeds {
+    result.graph.nodes.size <= limit.nodes and result.graph.edges.size <= limit.edges
+  }
+
+  claim if fails { build_product never called }
+  claim if succeeds { result.comes_from(left, right) }
+
+  limit.check(product_size(left, right, kind))
+  build_product(left, right, kind)
+}
+
+fn build_product<A: Owned, E: Owned, B: Owned, F: Owned>(
+  left: Graph<A, E>,
+  right: Graph<B, F>,
+  kind: ProductKind,
+) -> Product {
+  var edges = List<Edge<Move>>()
+  if kind.moves_one { add_single_moves(edit edges, left, right) }
+  if kind.moves_both { add_double_moves(edit edges, left, right) }
+  Product {
+    graph: Graph {
+      direction: left.direction,
+      nodes: all_pairs(left.nodes.size, right.nodes.size),
+      edges,
+    },
+    left_count: left.nodes.size,
+    right_count: right.nodes.size,
+  }
+}
+
+fn pair_number(left: Size, right: Size, right_count: Size) -> Size { left * right_count + right }
+
+fn all_pairs(left_count: Size, right_count: Size) -> List<Pair> {
+  List.filled_by(left_count * right_count, node => Pair {
+    left: node / right_count,
+    right: node % right_count,
+  })
+}
+
+fn add_single_moves<A: Owned, E: Owned, B: Owned, F: Owned>(
+  edit edges: List<Edge<Move>>,
+  left: Graph<A, E>,
+  right: Graph<B, F>,
+) {
+  claim edges.size
+    == old edges.size + left.edges.size * right.nodes.size + right.edges.size * left.nodes.size
+  claim if are_true_moves(old edges, left, right) { are_true_moves(edges, left, right) }
+
+  width = right.nodes.size
+  for number, edge in left.edges {
+    invariant edges.size == old edges.size + number * width
+
+    for node in 0..right.nodes.size {
+      move = Move { left: :follows(number), right: :stays(node) }
+      edges.push(move_edge((edge.from, node), (edge.to, node), move, width))
+    }
+  }
+
+  for number, edge in right.edges {
+    invariant edges.size == old edges.size + left.edges.size * width + number * left.nodes.size
+
+    for node in 0..left.nodes.size {
+      move = Move { left: :stays(node), right: :follows(number) }
+      edges.push(move_edge((node, edge.from), (node, edge.to), move, width))
+    }
+  }
+}
+
+fn add_double_moves<A: Owned, E: Owned, B: Owned, F: Owned>(
+  edit edges: List<Edge<Move>>,
+  left: Graph<A, E>,
+  right: Graph<B, F>,
+) {
+  claim edges.size
+    == old edges.size
+      + left.edges.size * right.edges.size
+      + left.two_way_count() * right.two_way_count()
+  claim if are_true_moves(old edges, left, right) { are_true_moves(edges, left, right) }
+
+  width = right.nodes.size
+  for left_number, a in left.edges {
+    invariant edges.size
+      == old edges.size
+        + left_number * right.edges.size
+        + left.two_way_before(left_number) * right.two_way_count()
+
+    spec before = edges.size
+    for right_number, b in right.edges {
+      invariant edges.size
+        == before
+          + right_number
+          + if a.is_two_way(left.direction) { right.two_way_before(right_number) } else { 0 }
+
+      move = Move { left: :follows(left_number), right: :follows(right_number) }
+      edges.push(move_edge((a.from, b.from), (a.to, b.to), move, width))
+      if a.is_two_way(left.direction) and b.is_two_way(right.direction) {
+        edges.push(move_edge((a.from, b.to), (a.to, b.from), move, width))
+      }
+    }
+  }
+}
+
+fn move_edge(from: (Size, Size), to: (Size, Size), move: Move, right_count: Size) -> Edge<Move> {
+  Edge {
+    from: pair_number(from.0, from.1, right_count),
+    to: pair_number(to.0, to.1, right_count),
+    data: move,
+  }
+}
+
+// The product's node for a node of each original.
+pub fn Product.node_of(self, left: Int, right: Int) -> Size fails NoSuchNode {
+  if not 0 <= left < @left_count { fail NoSuchNode { node: left } }
+  if not 0 <= right < @right_count { fail NoSuchNode { node: right } }
+  pair_number(left, right, @right_count)
+}
+
+// Splits a walk in the product into its walks in the left and the right original. A step that stays
+// put in one is left out of that one's walk.
+pub fn Product.translate(self, walk: Walk) -> (Walk, Walk) fails NotAWalk {
+  claim succeeds == @graph.has_walk(walk)
+  claim if succeeds {
+    every a: Original, b: Original {
+      if @comes_from(a, b) {
+        a.has_walk(result.0)
+          and b.has_walk(result.1)
+          and @graph.nodes[walk.nodes[0]]
+            == Pair { left: result.0.nodes[0], right: result.1.nodes[0] }
+          and @graph.nodes[walk.end()] == Pair { left: result.0.end(), right: result.1.end() }
+      }
+    }
+  }
+
+  @graph.check_walk(walk)
+  start = @graph.nodes[walk.nodes[0]]
+  var left = Walk.at(start.left), right = Walk.at(start.right)
+  for at, number in walk.edges {
+    invariant left.nodes[0] == start.left and right.nodes[0] == start.right
+    invariant every a: Original, b: Original {
+      if @comes_from(a, b) {
+        a.has_walk(left)
+          and b.has_walk(right)
+          and @graph.nodes[walk.nodes[at]] == Pair { left: left.end(), right: right.end() }
+      }
+    }
+
+    move = @graph.edges[number].data
+    pair = @graph.nodes[walk.nodes[at + 1]]
+    if move.left is :follows(edge) { left.step(edge, pair.left) }
+    if move.right is :follows(edge) { right.step(edge, pair.right) }
+  }
+
+  (left, right)
+}
+
+// Each node is a pair of real nodes, and each edge does in both originals what its origin says.
+pub spec fn Product.comes_from<A: Owned, E: Owned, B: Owned, F: Owned>(
+  self,
+  left: Graph<A, E>,
+  right: Graph<B, F>,
+) -> Bool {
+  pairs = @graph.nodes
+  @graph.direction == left.direction
+    and @graph.direction == right.direction
+    and (every pair in pairs {
+      pair.left < left.nodes.size and pair.right < right.nodes.size
+    })
+    and every edge in @graph.edges {
+      left.has_motion(edge.data.left, pairs[edge.from].left, pairs[edge.to].left)
+        and right.has_motion(edge.data.right, pairs[edge.from].right, pairs[edge.to].right)
+    }
+}
+
+spec fn Graph.has_motion(self, motion: Motion, from: Int, to: Int) -> Bool {
+  match motion {
+    :stays(node) => from == node and to == node
+    :follows(edge) => edge < @edges.size and @edges[edge].leads(from, to, @direction)
+  }
+}
+
+spec fn are_true_moves<A: Owned, E: Owned, B: Owned, F: Owned>(
+  edges: [Edge<Move>],
+  left: Graph<A, E>,
+  right: Graph<B, F>,
+) -> Bool {
+  width = right.nodes.size
+  every edge in edges {
+    width > 0
+      and left.has_motion(edge.data.left, edge.from / width, edge.to / width)
+      and right.has_motion(edge.data.right, edge.from % width, edge.to % width)
+  }
+}
+
+spec fn Graph.two_way_before(self, end: Int) -> Int {
+  require 0 <= end <= @edges.size
+
+  @edges[..end].count(edge => edge.is_two_way(@direction))
+}
