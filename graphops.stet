@@ -6,4 +6,4 @@
 
 pub module
 
-part parts/graphs, parts/walks, parts/limits, parts/products
+part parts/graphs, parts/walks, parts/adjacency, parts/limits, parts/products, parts/line_graphs

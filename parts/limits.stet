@@ -28,3 +28,8 @@ pub fn Limit.allows(self, counts: Counts) -> Bool {
 fn Limit.check(self, needed: Counts) fails TooLarge {
   if not @allows(needed) { fail TooLarge { needed, limit: self } }
 }
+
+// Looks at what was really built, and at no prediction.
+pub spec fn Graph.is_within(self, limit: Limit) -> Bool {
+  @nodes.size <= limit.nodes and @edges.size <= limit.edges
+}

@@ -55,11 +55,10 @@ pub fn product<A: Owned, E: Owned, B: Owned, F: Owned>(
     == (left.direction == right.direction and limit.allows(product_size(left, right, kind)))
   claim if succeeds { result.graph.counts() == product_size(left, right, kind) }
   claim if succeeds {
-    result.graph.nodes.size <= limit.nodes and result.graph.edges.size <= limit.edges
+    result.graph.is_within(limit) and result.comes_from(left, right)
   }
 
   claim if fails { build_product never called }
-  claim if succeeds { result.comes_from(left, right) }
 
   limit.check(product_size(left, right, kind))
   build_product(left, right, kind)

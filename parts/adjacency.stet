@@ -1,0 +1,39 @@
+// Looks up a graph's edges by the nodes that they touch.
+
+part of graphops
+
+type Way = arriving | leaving
+
+// An undirected edge both arrives at and leaves each of its ends.
+spec fn Edge.touches(self, node: Int, way: Way, direction: Direction) -> Bool {
+  if direction is :undirected { return @from == node or @to == node }
+  if way is :leaving { @from == node } else { @to == node }
+}
+
+spec fn Graph.degree(self, node: Int, way: Way) -> Int {
+  @edges.count(edge => edge.touches(node, way, @direction))
+}
+
+// For each node, the edges that arrive at it or leave it, in order. A self-loop is listed once.
+fn Graph.edges_by_node(self, way: Way) -> List<List<Size>> {
+  claim result.size == @nodes.size
+  claim every node, list in result { list.size == @degree(node, way) }
+  claim every node, list in result {
+    every edge in list {
+      edge < @edges.size and @edges[edge].touches(node, way, @direction)
+    }
+  }
+
+  var lists = List.filled(@nodes.size, List<Size>())
+  for number, edge in @edges {
+    invariant every node, list in lists {
+      list.size == @edges[..number].count(done => done.touches(node, way, @direction))
+    }
+
+    (near, far) = if way is :leaving { (edge.from, edge.to) } else { (edge.to, edge.from) }
+    lists[near].push(number)
+    if edge.is_two_way(@direction) { lists[far].push(number) }
+  }
+
+  lists
+}
