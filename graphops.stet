@@ -6,4 +6,10 @@
 
 pub module
 
-part parts/graphs, parts/walks, parts/adjacency, parts/limits, parts/products, parts/line_graphs
+part parts/graphs
+part parts/walks
+part parts/adjacency
+part parts/limits
+part parts/products
+part parts/line_graphs
+part parts/unions
