@@ -13,3 +13,4 @@ part parts/limits
 part parts/products
 part parts/line_graphs
 part parts/unions
+part parts/complements

@@ -1,0 +1,138 @@
+// Complements, which have an edge wherever the original has none.
+
+part of graphops
+
+// The origin of a complement's edge: two nodes that no edge of the original leads between.
+pub data Gap { from: Size, to: Size }
+
+// The exact size of `complement(original, …)`.
+pub fn complement_size<N: Owned, E: Owned>(original: Graph<N, E>) -> Counts {
+  count_gaps(original.partners(), original.direction)
+}
+
+// Builds a graph on the same nodes, with one edge wherever the original has none. Each node's
+// origin is its number.
+//
+// Self-loops are ignored and none are made, and parallel edges count as one.
+pub fn complement<N: Owned, E: Owned>(original: Graph<N, E>, limit: Limit) -> Graph<Size, Gap>
+    fails TooLarge {
+  claim succeeds == limit.allows(complement_size(original))
+  claim if succeeds {
+    result.counts() == complement_size(original) and result.is_within(limit)
+  }
+
+  claim if succeeds {
+    every edge in result.edges {
+      edge.data == Gap { from: edge.from, to: edge.to }
+        and not edge.is_loop()
+        and every other in original.edges {
+          not other.leads(edge.from, edge.to, original.direction)
+        }
+    }
+  }
+
+  claim if fails { build_complement never called }
+
+  partners = original.partners()
+  limit.check(count_gaps(partners, original.direction))
+  build_complement(partners, original.direction)
+}
+
+// For each node, the other nodes that it leads to. An undirected edge is listed at its lower end.
+fn Graph.partners(self) -> List<Set<Int>> {
+  claim result.size == @nodes.size and are_possible(result, @direction)
+  claim every edge in @edges { is_listed(edge.from, edge.to, result, @direction) }
+
+  var partners = List.filled(@nodes.size, Set<Int>())
+  for number, edge in @edges {
+    invariant are_possible(partners, @direction)
+    invariant every done in @edges[..number] { is_listed(done.from, done.to, partners, @direction) }
+
+    (from, to) = @direction.ends(edge.from, edge.to)
+    if from != to { partners[from].add(to) }
+  }
+
+  partners
+}
+
+fn count_gaps(partners: [Set<Int>], direction: Direction) -> Counts {
+  claim result.nodes == partners.size
+    and result.edges == gaps_before(partners.size, partners, direction)
+
+  var edges: i128 = 0
+  for from, joined in partners {
+    invariant edges == gaps_before(from, partners, direction)
+
+    edges += partners.size - direction.first_partner(from) - 1 - joined.size
+  }
+
+  Counts { nodes: partners.size, edges }
+}
+
+fn build_complement(partners: [Set<Int>], direction: Direction) -> Graph<Size, Gap> {
+  proved require are_possible(partners, direction)
+  claim result.nodes.size == partners.size
+  claim result.edges.size == gaps_before(partners.size, partners, direction)
+  claim are_gaps(result.edges, partners, direction)
+
+  var edges = List<Edge<Gap>>()
+  for from, joined in partners {
+    invariant edges.size == gaps_before(from, partners, direction)
+    invariant are_gaps(edges, partners, direction)
+
+    first = direction.first_partner(from)
+    spec before = edges.size
+    for to in first..partners.size {
+      invariant edges.size == before + to - first - Int(to > from) - count_below(joined.keys(), to)
+      invariant are_gaps(edges, partners, direction)
+
+      proof count_one_further(joined.keys(), to)
+      if to != from and not joined.has(to) { edges.push(Edge { from, to, data: Gap { from, to } }) }
+    }
+  }
+
+  Graph { direction, nodes: List.filled_by(partners.size, node => node), edges }
+}
+
+// Where to start looking for a node's partners, so that an undirected pair comes up just once.
+fn Direction.first_partner(self, node: Size) -> Size {
+  if self is :directed { 0 } else { node }
+}
+
+spec fn is_possible(from: Int, to: Int, node_count: Int, direction: Direction) -> Bool {
+  0 <= to < node_count and if direction is :directed { from != to } else { from < to }
+}
+
+spec fn are_possible(partners: [Set<Int>], direction: Direction) -> Bool {
+  every from, joined in partners {
+    every to in joined { is_possible(from, to, partners.size, direction) }
+  }
+}
+
+spec fn is_listed(from: Size, to: Size, partners: [Set<Int>], direction: Direction) -> Bool {
+  (low, high) = direction.ends(from, to)
+  from == to or (low < partners.size and partners[low].has(high))
+}
+
+spec fn are_gaps(edges: [Edge<Gap>], partners: [Set<Int>], direction: Direction) -> Bool {
+  every edge in edges {
+    edge.from < partners.size
+      and is_possible(edge.from, edge.to, partners.size, direction)
+      and not partners[edge.from].has(edge.to)
+      and edge.data == Gap { from: edge.from, to: edge.to }
+  }
+}
+
+// The number of edges that the complement has from the nodes before this one.
+spec fn gaps_before(node: Int, partners: [Set<Int>], direction: Direction) -> Int {
+  if not 0 < node <= partners.size { return 0 }
+  possible = if direction is :directed { partners.size - 1 } else { partners.size - node }
+  gaps_before(node - 1, partners, direction) + possible - partners[node - 1].size
+}
+
+spec fn count_below(numbers: [Int], end: Int) -> Int { numbers.count(number => number < end) }
+
+proof fn count_one_further(numbers: [Int], end: Int) {
+  require numbers.all_distinct(number => number)
+  claim count_below(numbers, end + 1) == count_below(numbers, end) + Int(numbers.has(end))
+}
