@@ -14,3 +14,4 @@ part parts/products
 part parts/line_graphs
 part parts/unions
 part parts/complements
+part parts/powers

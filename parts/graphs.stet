@@ -51,8 +51,14 @@ pub fn Graph.add_node(edit self, take data: N) -> Size {
 pub fn Graph.add_edge(edit self, from: Int, to: Int, take data: E) -> Size fails NoSuchNode {
   if not @has_node(from) { fail NoSuchNode { node: from } }
   if not @has_node(to) { fail NoSuchNode { node: to } }
-  @edges.push(Edge { from, to, data })
+  @join(from, to, data)
   @edges.size - 1
+}
+
+fn Graph.join(edit self, from: Size, to: Size, take data: E) {
+  require from < @nodes.size and to < @nodes.size
+
+  @edges.push(Edge { from, to, data })
 }
 
 pub fn Graph.has_node(self, node: Int) -> Bool { 0 <= node < @nodes.size }

@@ -22,6 +22,14 @@ pub fn Walk.step(edit self, edge: Size, to: Size) {
 
 pub fn Walk.end(self) -> Size { @nodes[@edges.size] }
 
+fn Walk.reversed(self) -> Walk { Walk { nodes: @nodes.reversed(), edges: @edges.reversed() } }
+
+fn Walk.extend(edit self, rest: Walk) {
+  require rest.nodes[0] == @end()
+
+  for at, edge in rest.edges { @step(edge, rest.nodes[at + 1]) }
+}
+
 pub spec fn Graph.has_walk(self, walk: Walk) -> Bool {
   walk.nodes[0] < @nodes.size and every at, edge in walk.edges {
     edge < @edges.size and @edges[edge].leads(walk.nodes[at], walk.nodes[at + 1], @direction)

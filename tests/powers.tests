@@ -1,0 +1,76 @@
+import graphops { Counts, Direction, Limit, NotAWalk, TooLarge, Walk, power, power_size }
+import ./samples { Sample, Sketch, arcs_of, chain, is_walk, roomy, sample, wander }
+
+type Hops = Int where 0 <= it <= 7
+
+fn distance(graph: Sample, from: Size, to: Size) -> Int? {
+  var ends = Set.of([from])
+  for hops in 0..graph.nodes.size {
+    if ends.has(to) { return hops }
+    ends = Set.of(arcs_of(graph).filter(arc => ends.has(arc.0)).map(arc => arc.1))
+  }
+
+  none
+}
+
+test "a power joins the nodes that are near enough, by a shortest walk" (
+  sketch: Sketch,
+  direction: Direction,
+  hops: Hops,
+) {
+  original = sketch.graph(direction)
+  near = power(original, hops, roomy)
+  expect near.graph.counts() == power_size(original, hops)
+
+  arcs = arcs_of(near.graph)
+  for from in 0..original.nodes.size {
+    for to in 0..original.nodes.size {
+      is_near = distance(original, from, to) is some(far) and 1 <= far <= hops
+      expect arcs.count(arc => arc.0 == from and arc.1 == to) == Int(is_near)
+    }
+  }
+
+  for edge in near.graph.edges {
+    walk = near.walk_of(edge.data.edge)
+    expect is_walk(original, walk) and walk.nodes[0] == edge.from and walk.end() == edge.to
+    expect walk.edges.size == edge.data.hops
+    expect distance(original, edge.from, edge.to) == edge.data.hops
+  }
+}
+
+test "a walk in a power passes its nodes in the original" (
+  sketch: Sketch,
+  direction: Direction,
+  hops: Hops,
+  choices: List<u8>,
+) {
+  original = sketch.graph(direction)
+  near = power(original, hops, roomy)
+  walk = wander(near.graph, choices) else return
+  path = near.translate(walk)
+  expect is_walk(original, path) and path.end() == walk.end()
+  for at, node in walk.nodes {
+    expect path.nodes[walk.edges[..at].sum(edge => near.graph.edges[edge].data.hops)] == node
+  }
+}
+
+test "a route skips self-loops and takes the first of parallel edges" {
+  near = power(sample(:undirected, 3, [(1, 1), (1, 0), (0, 1), (1, 2)]), 2, roomy)
+  expect near.translate(near.graph.walk_through([2, 0])) == Walk { nodes: [2, 1, 0], edges: [3, 1] }
+  expect near.translate(Walk.at(3)) fails NotAWalk { position: 0 }
+}
+
+test "a power may be exactly at the limit" {
+  path = chain(each(Direction.all), 3)
+  _ = power(path, 1 << 56, Limit { nodes: 4, edges: 6 })
+  limit = each(Limit { nodes: 3, edges: 6 }, Limit { nodes: 4, edges: 5 })
+  expect power(path, 1 << 56, limit) fails TooLarge { .. }
+}
+
+test "a power is refused without counting all of it" {
+  limit = Limit { nodes: 101, edges: 150 }
+  expect power(chain(:directed, 100), 100, limit) fails TooLarge {
+    needed: Counts { nodes: 101, edges: 199 },
+    ..,
+  }
+}
