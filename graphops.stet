@@ -15,3 +15,5 @@ part parts/line_graphs
 part parts/unions
 part parts/complements
 part parts/powers
+part parts/merging
+part parts/quotients
