@@ -40,18 +40,24 @@ fn Graph.edges_by_node(self, way: Way) -> List<List<Size>> {
 
 data Neighbor { node: Size, edge: Size }
 
-// For each node, the other nodes that it leads to, each once and with the first edge that does.
-fn Graph.neighbors(self) -> List<List<Neighbor>> {
+// For each node, every edge that leaves it, in order, and where that leads.
+fn Graph.exits(self) -> List<List<Neighbor>> {
   var lists = List.filled(@nodes.size, List<Neighbor>())
   for number, edge in @edges {
-    if edge.is_loop() { continue }
     lists[edge.from].push(Neighbor { node: edge.to, edge: number })
-    if @direction is :undirected {
+    if edge.is_two_way(@direction) {
       lists[edge.to].push(Neighbor { node: edge.from, edge: number })
     }
   }
 
-  for edit list in lists {
+  lists
+}
+
+// For each node, the other nodes that it leads to, each once and with the first edge that does.
+fn Graph.neighbors(self) -> List<List<Neighbor>> {
+  var lists = @exits()
+  for node, edit list in lists {
+    list.retain(neighbor => neighbor.node != node)
     list.sort_by(neighbor => neighbor.node)
     list.dedup_by(neighbor => neighbor.node)
   }

@@ -10,10 +10,6 @@ pub data Route { edge: Size, hops: Size }
 // not by how long their walks are. `tips` has the place there where each edge's walk ends.
 pub type Power { pub readonly graph: Graph<Size, Route>, trees: List<Branch>, tips: List<Size> }
 
-// A node that a search has reached, by `edge` from the branch at `parent`. A root has 0 hops, and
-// its `edge` and `parent` mean nothing.
-data Branch { node: Size, hops: Size, edge: Size = 0, parent: Size = 0 }
-
 // The exact size of `power(original, hops, …)`. There's no formula for it, so this searches from
 // every node as `power` does, but it only needs memory in proportion to the original.
 pub fn power_size<N: Owned, E: Owned>(original: Graph<N, E>, hops: Size) -> Counts {
@@ -42,13 +38,7 @@ pub fn power<N: Owned, E: Owned>(original: Graph<N, E>, hops: Size, limit: Limit
 pub fn Power.walk_of(self, edge: Size) -> Walk {
   require edge < @graph.edges.size
 
-  var branch = @trees[@tips[edge]], backward = Walk.at(branch.node)
-  for _ in 0..branch.hops {
-    backward.step(branch.edge, @trees[branch.parent].node)
-    branch = @trees[branch.parent]
-  }
-
-  backward.reversed()
+  walk_from_root(@trees, @tips[edge])
 }
 
 // Returns the original's walk that takes each edge's route in turn.

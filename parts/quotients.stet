@@ -6,6 +6,16 @@ part of graphops
 pub type Quotient<K: Key + Copy + Owned> {
   pub readonly graph: Graph<Group<K, Size>, List<Size>>,
   plan: MergePlan<K>,
+  original_exits: List<List<Neighbor>>,
+}
+
+// The original can't follow a quotient's walk across the group at this position in its nodes.
+pub data NoWayThrough { position: Size }
+
+NoWayThrough is Shown {
+  fn text(self) -> Text {
+    "the original has no way through the group at position {@position}"
+  }
 }
 
 // The exact size of `quotient(original, key, policy, …)`.
@@ -38,7 +48,7 @@ pub fn quotient<N: Owned, E: Owned, K: Key + Copy + Owned>(
 
   plan = plan_merge(original, key, policy)
   limit.check(plan.counts())
-  Quotient { graph: plan.build(), plan }
+  Quotient { graph: plan.build(), plan, original_exits: original.exits() }
 }
 
 // Applies a policy to a graph's own self-loops and parallel edges. The nodes keep their numbers.
@@ -66,6 +76,52 @@ pub fn Quotient.dropped_edges(self) -> List<Size> {
   }
 
   dropped
+}
+
+// Returns a walk in the original that takes one of the edges behind each step, and between those
+// stays inside a group. It has as few edges as it can. `from` and `to` choose the original's nodes
+// that it starts and ends at.
+//
+// Nodes that share a key needn't be connected, so there may be no such walk.
+pub fn Quotient.translate(self, walk: Walk, from: Size? = none, to: Size? = none) -> Walk
+    fails NotAWalk | NoWayThrough {
+  @graph.check_walk(walk)
+
+  // This is a breadth-first search. A state is a position in the walk and a node of its group, and
+  // `positions` has the position for each branch of the tree.
+  starts = @graph.nodes[walk.nodes[0]].members.filter(node => from is none or from == node)
+  var tree = starts.map(node => Branch { node, hops: 0 })
+  var positions = List.filled(starts.size, Size(0))
+  var seen = Set.of(starts.map(node => (Size(0), node)))
+  var parent: Size = 0
+  while parent < tree.size {
+    Branch { node, hops, .. } = tree[parent]
+    position = positions[parent]
+    if position == walk.edges.size and (to is none or to == node) {
+      return walk_from_root(tree, parent)
+    }
+
+    for exit in @original_exits[node] {
+      next = @position_after(exit, walk, position) else continue
+      if seen.has((next, exit.node)) { continue }
+      seen.add((next, exit.node))
+      tree.push(Branch { node: exit.node, hops: hops + 1, edge: exit.edge, parent })
+      positions.push(next)
+    }
+
+    parent += 1
+  }
+
+  fail NoWayThrough { position: positions.max() else 0 }
+}
+
+// An edge of the original either takes the walk's next step, or stays in the group, or is no use.
+fn Quotient.position_after(self, exit: Neighbor, walk: Walk, position: Size) -> Size? {
+  if walk.edges.get(position) is some(step) and @plan.new_edges[exit.edge] == step {
+    return position + 1
+  }
+
+  if @plan.new_nodes[exit.node] == walk.nodes[position] { position } else { none }
 }
 
 // Each edge of the original is either dropped by the policy, or named by an edge between its

@@ -71,3 +71,17 @@ pub fn Graph.walk_through(self, nodes: [Size]) -> Walk fails NotAWalk {
 
   walk
 }
+
+// A node that a search has reached, by `edge` from the branch at `parent`. A root has 0 hops, and
+// its `edge` and `parent` mean nothing.
+data Branch { node: Size, hops: Size, edge: Size = 0, parent: Size = 0 }
+
+fn walk_from_root(tree: [Branch], tip: Size) -> Walk {
+  var branch = tree[tip], backward = Walk.at(branch.node)
+  for _ in 0..branch.hops {
+    backward.step(branch.edge, tree[branch.parent].node)
+    branch = tree[branch.parent]
+  }
+
+  backward.reversed()
+}

@@ -1,8 +1,8 @@
 import graphops {
-  Counts, Direction, Limit, NoSuchNode, Policy, TooLarge, keep_all, quotient, quotient_size, simple,
-  simplify,
+  Counts, Direction, Limit, NoSuchNode, NoWayThrough, NotAWalk, Walk, Policy, TooLarge, keep_all,
+  quotient, quotient_size, simple, simplify,
 }
-import ./samples { Sample, Sketch, chain, ends_of, roomy, sample }
+import ./samples { Sample, Sketch, arcs_of, chain, ends_of, is_walk, roomy, sample, wander }
 
 // Nodes are grouped by their numbers modulo this.
 type Modulus = Int where 1 <= it <= 6
@@ -79,4 +79,94 @@ test "the limit is on the quotient, and not on the original" {
     needed: Counts { nodes: 2, edges: 9 },
     ..,
   }
+}
+
+// Follows every walk of the original at once, and returns the length of the first that's done.
+fn fewest_edges(
+  graph: Sample,
+  modulus: Modulus,
+  steps: [List<Size>],
+  from: Size,
+  to: Size,
+) -> Int? {
+  var states = Set.of([(0, from)])
+  for length in 0..(steps.size + 1) * graph.nodes.size {
+    if states.has((steps.size, to)) { return length }
+    var next = Set<(Int, Size)>()
+    for (near, far, edge) in arcs_of(graph) {
+      for (done, node) in states {
+        if node != near { continue }
+        if near % modulus == far % modulus { next.add((done, far)) }
+        if done < steps.size and steps[done].has(edge) { next.add((done + 1, far)) }
+      }
+    }
+
+    states = next
+  }
+
+  none
+}
+
+test "a quotient's walk is translated whenever it can be, by the fewest edges" (
+  sketch: Sketch,
+  direction: Direction,
+  modulus: Modulus,
+  policy: Policy,
+  choices: [u8; 5],
+) {
+  original = sketch.graph(direction)
+  merged = quotient(original, (_, node) => node % modulus, policy, roomy)
+  walk = wander(merged.graph, choices) else return
+  steps = walk.edges.map(edge => merged.graph.edges[edge].data)
+  for from in merged.graph.nodes[walk.nodes[0]].members {
+    for to in merged.graph.nodes[walk.end()].members {
+      length = fewest_edges(original, modulus, steps, from, to) else {
+        expect merged.translate(walk, from, to) fails NoWayThrough { .. }
+        continue
+      }
+
+      path = merged.translate(walk, from, to)
+      expect is_walk(original, path) and path.nodes[0] == from and path.end() == to
+      expect path.edges.size == length
+      expect without_repeats(path.nodes.map(node => merged.node_of(node)))
+        == without_repeats(walk.nodes)
+    }
+  }
+}
+
+fn without_repeats(take nodes: List<Size>) -> List<Size> {
+  nodes.dedup()
+  nodes
+}
+
+test "a translation passes over a merged edge that leads to a dead end" {
+  graph = sample(:directed, 5, [(0, 1), (0, 2), (2, 3), (3, 4)])
+  merged = quotient(graph, (node, _) => [0, 1, 1, 1, 2][node], simple, roomy)
+  expect merged.translate(merged.graph.walk_through([0, 1, 2])).nodes == [0, 2, 3, 4]
+  expect merged.translate(Walk.at(1), from: 2, to: 3).nodes == [2, 3]
+}
+
+test "a walk that only the merging made possible is refused" {
+  merged = quotient(
+    sample(:undirected, 4, [(0, 1), (2, 3)]),
+    (node, _) => [0, 1, 1, 2][node],
+    simple,
+    roomy,
+  )
+  expect merged.translate(merged.graph.walk_through([0, 1, 2])) fails NoWayThrough { position: 1 }
+  expect merged.translate(Walk.at(0), from: 3) fails NoWayThrough { position: 0 }
+  expect merged.translate(Walk.at(3)) fails NotAWalk { position: 0 }
+}
+
+test "a simplified graph's walk always translates" (
+  sketch: Sketch,
+  direction: Direction,
+  policy: Policy,
+  choices: List<u8>,
+) {
+  original = sketch.graph(direction)
+  merged = simplify(original, policy, roomy)
+  walk = wander(merged.graph, choices) else return
+  path = merged.translate(walk)
+  expect is_walk(original, path) and path.nodes == walk.nodes
 }
