@@ -17,3 +17,4 @@ part parts/complements
 part parts/powers
 part parts/merging
 part parts/quotients
+part parts/keyed_unions

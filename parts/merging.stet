@@ -82,6 +82,15 @@ fn place_edges<N: Owned, E: Owned>(
 
 fn MergePlan.counts(self) -> Counts { Counts { nodes: @groups.size, edges: @ends.size } }
 
+fn MergePlan.dropped_edges(self) -> List<Size> {
+  var dropped = List<Size>()
+  for edge, new_edge in @new_edges {
+    if new_edge is none { dropped.push(edge) }
+  }
+
+  dropped
+}
+
 fn MergePlan.build(self) -> Graph<Group<K, Size>, List<Size>> {
   claim result.counts() == @counts() and result.direction == @direction
   claim every at, edge in result.edges { (edge.from, edge.to) == @ends[at] }

@@ -69,14 +69,7 @@ pub fn Quotient.node_of(self, node: Int) -> Size fails NoSuchNode {
 pub fn Quotient.node_with(self, key: K) -> Size? { @plan.groups.get(key) }
 
 // The original's edges that the policy dropped.
-pub fn Quotient.dropped_edges(self) -> List<Size> {
-  var dropped = List<Size>()
-  for edge, new_edge in @plan.new_edges {
-    if new_edge is none { dropped.push(edge) }
-  }
-
-  dropped
-}
+pub fn Quotient.dropped_edges(self) -> List<Size> { @plan.dropped_edges() }
 
 // Returns a walk in the original that takes one of the edges behind each step, and between those
 // stays inside a group. It has as few edges as it can. `from` and `to` choose the original's nodes

@@ -7,8 +7,12 @@ pub type Side = left | right
 // The origin of a union's node or edge: which original it's from, and its number there.
 pub data Source { side: Side, number: Size }
 
-pub type Union { pub readonly graph: Graph<Source, Source>, left_count: Size }
-  claim @left_count <= @graph.nodes.size
+pub type Union {
+  pub readonly graph: Graph<Source, Source>,
+  left_node_count: Size,
+  left_edge_count: Size,
+}
+  claim @left_node_count <= @graph.nodes.size
 
 // The exact size of `union(left, right, …)`.
 pub fn union_size<A: Owned, E: Owned, B: Owned, F: Owned>(
@@ -20,7 +24,7 @@ pub fn union_size<A: Owned, E: Owned, B: Owned, F: Owned>(
 }
 
 // Builds a graph with every node and edge of the left original, and then those of the right one.
-// Nothing is merged or dropped.
+// Nothing is merged or dropped. To merge the nodes that they share, use `union_by_key`.
 pub fn union<A: Owned, E: Owned, B: Owned, F: Owned>(
   left: Graph<A, E>,
   right: Graph<B, F>,
@@ -42,10 +46,14 @@ fn build_union<A: Owned, E: Owned, B: Owned, F: Owned>(
   left: Graph<A, E>,
   right: Graph<B, F>,
 ) -> Union {
-  left_count = left.nodes.size
+  left_node_count = left.nodes.size
   nodes = left.node_sources(:left) + right.node_sources(:right)
-  edges = left.edge_sources(:left, 0) + right.edge_sources(:right, left_count)
-  Union { graph: Graph { direction: left.direction, nodes, edges }, left_count }
+  edges = left.edge_sources(:left, 0) + right.edge_sources(:right, left_node_count)
+  Union {
+    graph: Graph { direction: left.direction, nodes, edges },
+    left_node_count,
+    left_edge_count: left.edges.size,
+  }
 }
 
 fn Graph.node_sources(self, side: Side) -> List<Source> {
@@ -62,9 +70,18 @@ fn Graph.edge_sources(self, side: Side, first_node: Size) -> List<Edge<Source>> 
 
 // The union's node for a node of one original.
 pub fn Union.node_of(self, side: Side, node: Int) -> Size fails NoSuchNode {
-  (first, end) = if side is :left { (0, @left_count) } else { (@left_count, @graph.nodes.size) }
+  (first, end) = if side is :left {
+    (0, @left_node_count)
+  } else {
+    (@left_node_count, @graph.nodes.size)
+  }
+
   if not 0 <= node < end - first { fail NoSuchNode { node } }
   first + node
+}
+
+fn Union.edge_of(self, source: Source) -> Size {
+  if source.side is :left { source.number } else { @left_edge_count + source.number }
 }
 
 // No edge joins the two sides, so a walk in the union is a walk in one original.

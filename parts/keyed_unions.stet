@@ -1,0 +1,123 @@
+// Unions in which the nodes that share a key become one. Each is a quotient of the disjoint union.
+
+part of graphops
+
+pub type KeyedUnion<K: Key + Copy + Owned> {
+  pub readonly graph: Graph<Group<K, Source>, List<Source>>,
+  apart: Union,
+  plan: MergePlan<K>,
+}
+
+// A stretch of a union's walk that lies in one original.
+pub data Leg { side: Side, walk: Walk }
+
+// The exact size of `union_by_key(left, right, key, policy, …)`.
+pub fn union_by_key_size<N: Owned, E: Owned, F: Owned, K: Key + Copy + Owned>(
+  left: Graph<N, E>,
+  right: Graph<N, F>,
+  key: fn(Size, N) -> K,
+  policy: Policy,
+) -> Counts fails MixedDirections {
+  (_, plan) = plan_union(left, right, key, policy)
+  plan.counts()
+}
+
+// Builds a graph with a node for each key, and the edges of both originals. `key` is called once
+// for each node, with its number in its own graph and its data. Nodes of the same graph merge too.
+pub fn union_by_key<N: Owned, E: Owned, F: Owned, K: Key + Copy + Owned>(
+  left: Graph<N, E>,
+  right: Graph<N, F>,
+  key: fn(Size, N) -> K,
+  policy: Policy,
+  limit: Limit,
+) -> KeyedUnion<K> fails MixedDirections | TooLarge {
+  claim succeeds
+    == (left.direction == right.direction
+      and limit.allows(union_by_key_size(left, right, key, policy)))
+  claim if succeeds {
+    result.graph.counts() == union_by_key_size(left, right, key, policy)
+  }
+
+  claim if succeeds { result.graph.is_within(limit) }
+  claim if fails { MergePlan.build never called }
+
+  (apart, plan) = plan_union(left, right, key, policy)
+  limit.check(plan.counts())
+  graph = plan.build().map(
+    group => Group { key: group.key, members: group.members.map(node => apart.graph.nodes[node]) },
+    edges => edges.map(edge => apart.graph.edges[edge].data),
+  )
+
+  KeyedUnion { graph, apart, plan }
+}
+
+fn plan_union<N: Owned, E: Owned, F: Owned, K: Key + Copy + Owned>(
+  left: Graph<N, E>,
+  right: Graph<N, F>,
+  key: fn(Size, N) -> K,
+  policy: Policy,
+) -> (Union, MergePlan<K>) fails MixedDirections {
+  if left.direction != right.direction { fail MixedDirections {} }
+  apart = build_union(left, right)
+  plan = plan_merge(
+    apart.graph,
+    (_, source) => match source.side {
+      :left => key(source.number, left.nodes[source.number])
+      :right => key(source.number, right.nodes[source.number])
+    },
+    policy,
+  )
+
+  (apart, plan)
+}
+
+// The union's node for a node of one original.
+pub fn KeyedUnion.node_of(self, side: Side, node: Int) -> Size fails NoSuchNode {
+  @plan.new_nodes[@apart.node_of(side, node)]
+}
+
+// The union's node for a key, if any node had that key.
+pub fn KeyedUnion.node_with(self, key: K) -> Size? { @plan.groups.get(key) }
+
+// The originals' edges that the policy dropped.
+pub fn KeyedUnion.dropped_edges(self) -> List<Source> {
+  @plan.dropped_edges().map(edge => @apart.graph.edges[edge].data)
+}
+
+// Splits a walk into legs, each of which starts at a node with the key that the last one ended at.
+// Of merged edges, a step takes the first that carries on its leg, or else the first of all.
+pub fn KeyedUnion.translate(self, walk: Walk) -> List<Leg> fails NotAWalk {
+  @graph.check_walk(walk)
+  if walk.edges.is_empty() { return [Leg.at(@graph.nodes[walk.nodes[0]].members[0])] }
+
+  var legs = List<Leg>()
+  for at, edge in walk.edges {
+    choices = @graph.edges[edge].data.flat_map(source => @crossings(source, walk.nodes[at]))
+    onward = choices.find_where(choice => legs.last() is some(leg) and leg.end() == choice.start)
+    if onward is none { legs.push(Leg.at(choices[0].start)) }
+    chosen = choices[onward else 0]
+    legs[legs.size - 1].walk.step(chosen.edge, chosen.to)
+  }
+
+  legs
+}
+
+// One way to follow an edge of an original.
+data Crossing { start: Source, edge: Size, to: Size }
+
+// The ways to follow an original's edge from a node in this group.
+fn KeyedUnion.crossings(self, source: Source, group: Size) -> List<Crossing> {
+  edge = @apart.graph.edges[@apart.edge_of(source)]
+  var ways: List<(Size, Size)> = [(edge.from, edge.to)]
+  if edge.is_two_way(@graph.direction) { ways.push((edge.to, edge.from)) }
+  ways.retain(((from, _)) => @plan.new_nodes[from] == group)
+  ways.map(((from, to)) => Crossing {
+    start: @apart.graph.nodes[from],
+    edge: source.number,
+    to: @apart.graph.nodes[to].number,
+  })
+}
+
+fn Leg.at(node: Source) -> Leg { Leg { side: node.side, walk: Walk.at(node.number) } }
+
+fn Leg.end(self) -> Source { Source { side: @side, number: @walk.end() } }
