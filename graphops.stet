@@ -6,6 +6,8 @@
 
 pub module
 
+import graph as algorithms
+
 part parts/graphs
 part parts/walks
 part parts/adjacency
@@ -18,3 +20,4 @@ part parts/powers
 part parts/merging
 part parts/quotients
 part parts/keyed_unions
+part parts/networks

@@ -41,3 +41,13 @@ test "a walk's nodes lead to a walk" (sketch: Sketch, direction: Direction, choi
   found = graph.walk_through(walk.nodes)
   expect found.nodes == walk.nodes and is_walk(graph, found)
 }
+
+test "a network has the graph's numbers and direction" {
+  edges = [(0, 1), (0, 1), (2, 1)]
+  two_way = sample(:undirected, 3, edges).network() else panic("it's small")
+  expect two_way.shortest_path(0, 2, [9, 1, 1]).map(Walk.of)
+    == Walk { nodes: [0, 1, 2], edges: [1, 2] }
+
+  one_way = sample(:directed, 3, edges).network() else panic("it's small")
+  expect one_way.shortest_path(0, 2, [9, 1, 1]) is none
+}
