@@ -12,3 +12,15 @@
 4. The predicted node and edge counts are exactly those of the graph that I then get.
 5. No edge is lost or made up: parallel edges and self-loops go only where the stated policy says.
 6. A path that's translated back is a real path in the original, and goes the same way.
+
+## Other rules that a user would notice
+- A graph that's exactly at the limit is built.
+- A refused power reports the edges that it had counted when it stopped, which may be fewer than it would have. Every other refusal reports the exact size.
+- A power of 0 hops has no edges.
+- Where parallel edges would do equally well, a power's route and `walk_through` take the one that was added first.
+- Merged nodes and edges are numbered in the order that they first appear, and the left graph comes before the right.
+- A union by key also merges nodes of the same graph that share a key.
+- A policy applies to every self-loop and parallel edge of the result, including those that the original already had. Directed edges that go opposite ways aren't parallel.
+- A step that stays put in one of a product's originals is left out of that original's walk.
+- If a walk in an undirected line graph turns onto an edge and off it at the same node, its translation goes along that edge and back.
+- A quotient's translation has the fewest edges, whatever their data says.
