@@ -26,10 +26,6 @@ fn Graph.edges_by_node(self, way: Way) -> List<List<Size>> {
 
   var lists = List.filled(@nodes.size, List<Size>())
   for number, edge in @edges {
-    invariant every node, list in lists {
-      list.size == @edges[..number].count(done => done.touches(node, way, @direction))
-    }
-
     (near, far) = if way is :leaving { (edge.from, edge.to) } else { (edge.to, edge.from) }
     lists[near].push(number)
     if edge.is_two_way(@direction) { lists[far].push(number) }

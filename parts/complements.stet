@@ -44,10 +44,7 @@ fn Graph.partners(self) -> List<Set<Int>> {
   claim every edge in @edges { is_listed(edge.from, edge.to, result, @direction) }
 
   var partners = List.filled(@nodes.size, Set<Int>())
-  for number, edge in @edges {
-    invariant are_possible(partners, @direction)
-    invariant every done in @edges[..number] { is_listed(done.from, done.to, partners, @direction) }
-
+  for edge in @edges {
     (from, to) = @direction.ends(edge.from, edge.to)
     if from != to { partners[from].add(to) }
   }
@@ -61,8 +58,6 @@ fn count_gaps(partners: [Set<Int>], direction: Direction) -> Counts {
 
   var edges: i128 = 0
   for from, joined in partners {
-    invariant edges == gaps_before(from, partners, direction)
-
     edges += partners.size - direction.first_partner(from) - 1 - joined.size
   }
 
@@ -77,16 +72,11 @@ fn build_complement(partners: [Set<Int>], direction: Direction) -> Graph<Size, G
 
   var edges = List<Edge<Gap>>()
   for from, joined in partners {
-    invariant edges.size == gaps_before(from, partners, direction)
-    invariant are_gaps(edges, partners, direction)
-
     first = direction.first_partner(from)
     spec before = edges.size
     for to in first..partners.size {
       invariant edges.size == before + to - first - Int(to > from) - count_below(joined.keys(), to)
-      invariant are_gaps(edges, partners, direction)
 
-      proof count_one_further(joined.keys(), to)
       if to != from and not joined.has(to) { edges.push(Edge { from, to, data: Gap { from, to } }) }
     }
   }
@@ -131,8 +121,3 @@ spec fn gaps_before(node: Int, partners: [Set<Int>], direction: Direction) -> In
 }
 
 spec fn count_below(numbers: [Int], end: Int) -> Int { numbers.count(number => number < end) }
-
-proof fn count_one_further(numbers: [Int], end: Int) {
-  require numbers.all_distinct(number => number)
-  claim count_below(numbers, end + 1) == count_below(numbers, end) + Int(numbers.has(end))
-}

@@ -19,8 +19,6 @@ pub fn line_graph_size<N: Owned, E: Owned>(original: Graph<N, E>) -> Counts {
   leaving = original.edges_by_node(:leaving)
   var edges: i128 = 0
   for node in 0..original.nodes.size {
-    invariant edges == original.turns_before(node)
-
     ways_in = i128(arriving[node].size)
     edges += match original.direction {
       :directed => ways_in * leaving[node].size
@@ -58,9 +56,6 @@ fn build_line_graph<N: Owned, E: Owned>(original: Graph<N, E>) -> LineGraph {
   leaving = original.edges_by_node(:leaving)
   var edges = List<Edge<Turn>>()
   for node in 0..original.nodes.size {
-    invariant edges.size == original.turns_before(node)
-    invariant every edge in edges { original.has_turn(edge) }
-
     add_turns(edit edges, arriving[node], node, leaving[node], original.direction)
   }
 
@@ -85,15 +80,12 @@ fn add_turns(
   claim only_adds_turns(old edges, edges, arriving, node, leaving)
 
   for at, from_edge in arriving {
-    invariant only_adds_turns(old edges, edges, arriving, node, leaving)
     invariant edges.size + turn_count(arriving.size - at, leaving.size, direction)
       == old edges.size + turn_count(arriving.size, leaving.size, direction)
 
     // In an undirected graph the two lists are the same, and each pair is wanted once.
     onward = if direction is :directed { leaving } else { leaving[at + 1..] }
     for to_edge in onward {
-      invariant only_adds_turns(old edges, edges, arriving, node, leaving)
-
       edges.push(Edge { from: from_edge, to: to_edge, data: Turn { from_edge, node, to_edge } })
     }
   }

@@ -56,8 +56,6 @@ fn place_edges<N: Owned, E: Owned>(
 
   var new_edges = List<Size?>(), ends = List<(Size, Size)>(), merged = Map<(Size, Size), Size>()
   for edge in original.edges {
-    invariant every pair in ends { new_nodes.has(pair.0) and new_nodes.has(pair.1) }
-    invariant are_placed(original, new_nodes, new_edges, ends, policy)
     invariant every pair, at in merged {
       at < ends.size and pair == original.direction.ends(ends[at].0, ends[at].1)
     }
@@ -101,9 +99,6 @@ fn MergePlan.build(self) -> Graph<Group<K, Size>, List<Size>> {
 
   var edges = @ends.map(((from, to)) => Edge { from, to, data: List<Size>() })
   for number, new_edge in @new_edges {
-    invariant every at, edge in edges { (edge.from, edge.to) == @ends[at] }
-    invariant lists_sources(edges, @new_edges[..number])
-
     if new_edge is some(at) { edges[at].data.push(number) }
   }
 

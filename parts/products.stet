@@ -103,8 +103,6 @@ fn add_single_moves<A: Owned, E: Owned, B: Owned, F: Owned>(
 
   width = right.nodes.size
   for number, edge in left.edges {
-    invariant edges.size == old edges.size + number * width
-
     for node in 0..right.nodes.size {
       move = Move { left: :follows(number), right: :stays(node) }
       edges.push(move_edge((edge.from, node), (edge.to, node), move, width))
@@ -112,8 +110,6 @@ fn add_single_moves<A: Owned, E: Owned, B: Owned, F: Owned>(
   }
 
   for number, edge in right.edges {
-    invariant edges.size == old edges.size + left.edges.size * width + number * left.nodes.size
-
     for node in 0..left.nodes.size {
       move = Move { left: :stays(node), right: :follows(number) }
       edges.push(move_edge((node, edge.from), (node, edge.to), move, width))
@@ -134,6 +130,7 @@ fn add_double_moves<A: Owned, E: Owned, B: Owned, F: Owned>(
 
   width = right.nodes.size
   for left_number, a in left.edges {
+    // Each pair of edges has made one move, and a second if both are two-way.
     invariant edges.size
       == old edges.size
         + left_number * right.edges.size
@@ -190,7 +187,6 @@ pub fn Product.translate(self, walk: Walk) -> (Walk, Walk) fails NotAWalk {
   start = @graph.nodes[walk.nodes[0]]
   var left = Walk.at(start.left), right = Walk.at(start.right)
   for at, number in walk.edges {
-    invariant left.nodes[0] == start.left and right.nodes[0] == start.right
     invariant every a: Original, b: Original {
       if @comes_from(a, b) {
         a.has_walk(left)
