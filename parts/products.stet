@@ -237,6 +237,8 @@ spec fn are_true_moves<A: Owned, E: Owned, B: Owned, F: Owned>(
   width = right.nodes.size
   every edge in edges {
     width > 0
+      and edge.from < left.nodes.size * width
+      and edge.to < left.nodes.size * width
       and left.has_motion(edge.data.left, edge.from / width, edge.to / width)
       and right.has_motion(edge.data.right, edge.from % width, edge.to % width)
   }
