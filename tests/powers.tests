@@ -1,7 +1,5 @@
 import graphops { Counts, Direction, Limit, NotAWalk, TooLarge, Walk, power, power_size }
-import ./samples { Sample, Sketch, arcs_of, chain, is_walk, roomy, sample, wander }
-
-type Hops = Int where 0 <= it <= 7
+import ./samples { Hops, Sample, Sketch, arcs_of, chain, is_walk, roomy, sample, wander }
 
 fn distance(graph: Sample, from: Size, to: Size) -> Int? {
   var ends = Set.of([from])

@@ -6,6 +6,9 @@ pub const roomy = Limit { nodes: 1_000_000, edges: 1_000_000 }
 // The data of each node and edge is its number.
 pub type Sample = Graph<Int, Int>
 
+// The most is more than any shortest walk in a sketch.
+pub type Hops = Int where 0 <= it <= 7
+
 // With so few nodes, self-loops and parallel edges are common.
 pub type NodeCount = Int where 0 <= it <= 6
 pub data Sketch { node_count: NodeCount, edges: List<(u8, u8)> } where edges.size <= 12
