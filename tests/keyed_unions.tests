@@ -1,8 +1,8 @@
 import graphops {
-  Counts, Direction, Graph, Leg, Limit, MixedDirections, Policy, Source, TooLarge, Walk, keep_all,
-  simple, union_by_key, union_by_key_size,
+  Counts, Direction, Graph, Leg, Limit, MixedDirections, NoSuchNode, Policy, Side, Source, TooLarge,
+  Walk, keep_all, simple, union_by_key, union_by_key_size,
 }
-import ./samples { Sketch, chain, is_walk, roomy, wander }
+import ./samples { Sketch, bundles_by_definition, chain, ends_of, is_walk, roomy, sample, wander }
 
 test "two networks are joined at the stops that they share" {
   bus = Graph<Text, Int>.of(:undirected, ["Mill", "Square", "Park"], [(0, 1, 5), (1, 2, 5)])
@@ -19,6 +19,63 @@ test "two networks are joined at the stops that they share" {
     Leg { side: :right, walk: Walk { nodes: [0, 1, 2], edges: [0, 1] } },
     Leg { side: :left, walk: Walk { nodes: [1, 0], edges: [0] } },
   ]
+}
+
+// Reads both a node's number and its data, so that it matters which graph each comes from.
+fn key_of(number: Size, data: u8) -> Int { (number + Int(data)) % 4 }
+
+test "a union by key matches its definition" (
+  a: Sketch,
+  b: Sketch,
+  data: [[u8; 6]; 2],
+  direction: Direction,
+  policy: Policy,
+) {
+  left = a.graph(direction).map(node => data[0][node], edge => edge)
+  right = b.graph(direction).map(node => data[1][node], edge => edge)
+  var keyed_nodes = List<(Int, Source)>(), edges = List<Source>(), ends = List<(Int, Int)>()
+  for side in Side.all {
+    graph = if side is :left { left } else { right }
+    for number, node in graph.nodes {
+      keyed_nodes.push((key_of(number, node), Source { side, number }))
+    }
+
+    for number, edge in graph.edges {
+      edges.push(Source { side, number })
+      ends.push((key_of(edge.from, graph.nodes[edge.from]), key_of(edge.to, graph.nodes[edge.to])))
+    }
+  }
+
+  both = union_by_key(left, right, key_of, policy, roomy)
+  keys = both.graph.nodes.map(group => group.key)
+  expect both.graph.direction == direction
+  expect keys == Set.of(keyed_nodes.map(node => node.0)).keys()
+  for number, group in both.graph.nodes {
+    expect group.members == keyed_nodes.filter(node => node.0 == group.key).map(node => node.1)
+    expect group.members.all(node => both.node_of(node.side, node.number) == number)
+    expect both.node_with(group.key) == number
+  }
+
+  expect both.node_of(:left, left.nodes.size) fails NoSuchNode { node: left.nodes.size }
+  expect both.node_of(:right, -1) fails NoSuchNode { node: -1 }
+
+  bundles = bundles_by_definition(ends, direction, policy)
+  expect both.graph.edges.map(edge => edge.data)
+    == bundles.map(bundle => bundle.map(edge => edges[edge]))
+  expect ends_of(both.graph).map(((from, to)) => (keys[from], keys[to]))
+    == bundles.map(bundle => ends[bundle[0]])
+}
+
+test "a step that can't carry on its leg takes the first of the merged edges" {
+  left = sample(:directed, 3, [(1, 2), (1, 2)])
+  right = sample(:directed, 2, [(0, 1), (0, 1)])
+  both = union_by_key(left, right, (node, _) => node, simple, roomy)
+  expect both.translate(both.graph.walk_through([0, 1, 2])) == [
+    Leg { side: :right, walk: Walk { nodes: [0, 1], edges: [0] } },
+    Leg { side: :left, walk: Walk { nodes: [1, 2], edges: [0] } },
+  ]
+
+  expect both.translate(Walk.at(1)) == [Leg { side: :left, walk: Walk.at(1) }]
 }
 
 test "a union by key accounts for every edge, and its walks are real legs" (

@@ -2,30 +2,12 @@ import graphops {
   Counts, Direction, Limit, NoSuchNode, NoWayThrough, NotAWalk, Walk, Policy, TooLarge, keep_all,
   quotient, quotient_size, simple, simplify,
 }
-import ./samples { Sample, Sketch, arcs_of, chain, ends_of, is_walk, roomy, sample, wander }
+import ./samples {
+  Sample, Sketch, arcs_of, bundles_by_definition, chain, ends_of, is_walk, roomy, sample, wander,
+}
 
 // Nodes are grouped by their numbers modulo this.
 type Modulus = Int where 1 <= it <= 6
-
-fn bundles_by_definition(graph: Sample, modulus: Modulus, policy: Policy) -> List<List<Size>> {
-  ends = ends_of(graph).map(((from, to)) => (from % modulus, to % modulus))
-  var bundles = List<List<Size>>()
-  for number, (from, to) in ends {
-    if from == to and policy.loops is :drop { continue }
-    parallel = bundles.find_where(bundle => {
-      ends[bundle[0]] == (from, to)
-        or (graph.direction is :undirected and ends[bundle[0]] == (to, from))
-    })
-
-    if policy.parallels is :merge and parallel is some(at) {
-      bundles[at].push(number)
-    } else {
-      bundles.push([number])
-    }
-  }
-
-  bundles
-}
 
 test "a quotient matches its definition and its prediction" (
   sketch: Sketch,
@@ -45,7 +27,10 @@ test "a quotient matches its definition and its prediction" (
     expect merged.node_with(group.key) == number
   }
 
-  expect graph.edges.map(edge => edge.data) == bundles_by_definition(original, modulus, policy)
+  ends = ends_of(original).map(((from, to)) => (from % modulus, to % modulus))
+  expect graph.direction == direction
+  expect graph.edges.map(edge => edge.data) == bundles_by_definition(ends, direction, policy)
+  expect ends_of(graph) == graph.edges.map(edge => ends[edge.data[0]])
   accounted_for = graph.edges.flat_map(edge => edge.data) + merged.dropped_edges()
   expect accounted_for.sorted() == List.filled_by(original.edges.size, edge => edge)
 }

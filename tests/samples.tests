@@ -1,5 +1,5 @@
 // Graphs and walks for the other tests.
-import graphops { Direction, Graph, Limit, Walk }
+import graphops { Direction, Graph, Limit, Policy, Walk }
 
 pub const roomy = Limit { nodes: 1_000_000, edges: 1_000_000 }
 
@@ -68,4 +68,27 @@ pub fn is_walk<N: Owned, E: Owned>(graph: Graph<N, E>, walk: Walk) -> Bool {
   }
 
   walk.nodes[0] < graph.nodes.size
+}
+
+// The edges that become each edge of a merged graph, given the keys at each one's ends.
+pub fn bundles_by_definition(
+  ends: [(Int, Int)],
+  direction: Direction,
+  policy: Policy,
+) -> List<List<Size>> {
+  var bundles = List<List<Size>>()
+  for number, (from, to) in ends {
+    if from == to and policy.loops is :drop { continue }
+    parallel = bundles.find_where(bundle => {
+      ends[bundle[0]] == (from, to) or (direction is :undirected and ends[bundle[0]] == (to, from))
+    })
+
+    if policy.parallels is :merge and parallel is some(at) {
+      bundles[at].push(number)
+    } else {
+      bundles.push([number])
+    }
+  }
+
+  bundles
 }
