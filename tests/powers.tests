@@ -19,6 +19,8 @@ test "a power joins the nodes that are near enough, by a shortest walk" (
   original = sketch.graph(direction)
   near = power(original, hops, roomy)
   expect near.graph.counts() == power_size(original, hops)
+  expect near.graph.direction == direction
+  expect near.graph.nodes.map(node => Int(node)) == original.nodes
 
   arcs = arcs_of(near.graph)
   for from in 0..original.nodes.size {

@@ -85,6 +85,7 @@ test "a walk in a product is a walk in each original" (
 test "a product refuses what isn't in it" {
   pairs = product(chain(:directed, 2), chain(:directed, 1), :cartesian, roomy)
   expect pairs.node_of(0, 2) fails NoSuchNode { node: 2 }
+  expect pairs.node_of(3, 0) fails NoSuchNode { node: 3 }
   expect pairs.translate(Walk.at(6)) fails NotAWalk { position: 0 }
   expect product(
     chain(:directed, 1),

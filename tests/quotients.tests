@@ -119,6 +119,43 @@ test "a quotient's walk is translated whenever it can be, by the fewest edges" (
   }
 }
 
+test "a quotient's translation chooses the best node for each end that's left open" (
+  sketch: Sketch,
+  direction: Direction,
+  modulus: Modulus,
+  policy: Policy,
+  choices: [u8; 4],
+) {
+  original = sketch.graph(direction)
+  merged = quotient(original, (_, node) => node % modulus, policy, roomy)
+  walk = wander(merged.graph, choices) else return
+  steps = walk.edges.map(edge => merged.graph.edges[edge].data)
+  firsts = merged.graph.nodes[walk.nodes[0]].members
+  lasts = merged.graph.nodes[walk.end()].members
+  open_ends: [(Size?, Size?); 3] = [(none, none), (firsts.last(), none), (none, lasts.last())]
+  for (from, to) in open_ends {
+    starts = firsts.filter(node => from is none or from == node)
+    ends = lasts.filter(node => to is none or to == node)
+    lengths = starts.flat_map(
+      start => ends.filter_map(end => fewest_edges(original, modulus, steps, start, end))
+    )
+
+    length = lengths.min() else {
+      expect merged.translate(walk, from, to) fails NoWayThrough { .. }
+      continue
+    }
+
+    path = merged.translate(walk, from, to)
+    expect is_walk(original, path) and starts.has(path.nodes[0]) and ends.has(path.end())
+    expect path.edges.size == length
+  }
+}
+
+test "a translation starts at a later member if the first has no way on" {
+  merged = quotient(sample(:directed, 3, [(1, 2)]), (node, _) => node / 2, simple, roomy)
+  expect merged.translate(merged.graph.walk_through([0, 1])) == Walk { nodes: [1, 2], edges: [0] }
+}
+
 fn without_repeats(take nodes: List<Size>) -> List<Size> {
   nodes.dedup()
   nodes
@@ -151,6 +188,8 @@ test "a simplified graph's walk always translates" (
 ) {
   original = sketch.graph(direction)
   merged = simplify(original, policy, roomy)
+  expect merged.graph.nodes.map(group => (group.key, copy group.members))
+    == original.nodes.map(node => (Size(node), List.filled(1, Size(node))))
   walk = wander(merged.graph, choices) else return
   path = merged.translate(walk)
   expect is_walk(original, path) and path.nodes == walk.nodes
