@@ -66,13 +66,13 @@ test "a union by key matches its definition" (
     == bundles.map(bundle => ends[bundle[0]])
 }
 
-test "a step that can't carry on its leg takes the first of the merged edges" {
-  left = sample(:directed, 3, [(1, 2), (1, 2)])
+test "a step takes the first merged edge that carries on its leg, or else the first of all" {
+  left = sample(:directed, 4, [(1, 2), (1, 2), (2, 3), (2, 3)])
   right = sample(:directed, 2, [(0, 1), (0, 1)])
   both = union_by_key(left, right, (node, _) => node, simple, roomy)
-  expect both.translate(both.graph.walk_through([0, 1, 2])) == [
+  expect both.translate(both.graph.walk_through([0, 1, 2, 3])) == [
     Leg { side: :right, walk: Walk { nodes: [0, 1], edges: [0] } },
-    Leg { side: :left, walk: Walk { nodes: [1, 2], edges: [0] } },
+    Leg { side: :left, walk: Walk { nodes: [1, 2, 3], edges: [0, 2] } },
   ]
 
   expect both.translate(Walk.at(1)) == [Leg { side: :left, walk: Walk.at(1) }]

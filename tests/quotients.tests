@@ -180,6 +180,13 @@ test "a walk that only the merging made possible is refused" {
   expect merged.translate(Walk.at(3)) fails NotAWalk { position: 0 }
 }
 
+test "a refusal names the furthest group that the original can get to" {
+  graph = sample(:directed, 7, [(0, 1), (1, 3), (0, 2), (2, 5), (5, 6)])
+  merged = quotient(graph, (node, _) => [0, 1, 1, 2, 3, 1, 1][node], simple, roomy)
+  walk = merged.graph.walk_through([0, 1, 2])
+  expect merged.translate(walk, to: 4) fails NoWayThrough { position: 2 }
+}
+
 test "a simplified graph's walk always translates" (
   sketch: Sketch,
   direction: Direction,
