@@ -99,7 +99,11 @@ pub fn LineGraph.translate(self, walk: Walk) -> Walk fails NotAWalk {
   claim succeeds == @graph.has_walk(walk)
   claim if succeeds {
     every original: Original {
-      if @comes_from(original) { original.has_walk(result) }
+      if @comes_from(original) {
+        original.has_walk(result)
+          and @goes_the_same_way(result, walk, walk.edges.size)
+          and (original.direction is :undirected or result.edges == walk.nodes)
+      }
     }
   }
 
@@ -114,6 +118,18 @@ pub fn LineGraph.translate(self, walk: Walk) -> Walk fails NotAWalk {
       if @comes_from(original) {
         original.has_walk(path)
           and original.edges[walk.nodes[at]].touches(path.end(), :arriving, original.direction)
+      }
+    }
+
+    invariant every original: Original {
+      if @comes_from(original) {
+        @goes_the_same_way(path, walk, at)
+          and (original.direction is :undirected or path.edges == walk.nodes[..at + 1])
+          and if at > 0 {
+            path.end() == @graph.nodes[walk.nodes[at]].far_end(@turning_node(walk.edges[at - 1]))
+          } else {
+            walk.edges.is_empty() or path.end() == @turning_node(walk.edges[0])
+          }
       }
     }
 
@@ -142,6 +158,34 @@ pub spec fn LineGraph.comes_from<N: Owned, E: Owned>(self, original: Graph<N, E>
         and node.to == original.edges[number].to
     })
     and every edge in @graph.edges { original.has_turn(edge) }
+}
+
+// The path makes the walk's first `count` turns, in order, and has no other edges.
+spec fn LineGraph.goes_the_same_way(self, path: Walk, walk: Walk, count: Int) -> Bool {
+  require @graph.has_walk(walk) and 0 <= count <= walk.edges.size
+
+  path.edges.size == @place_of_turn(walk, count - 1) + 1
+    and path.edges[0] == walk.nodes[0]
+    and every at in 0..count {
+      place = @place_of_turn(walk, at)
+      0 < place < path.edges.size
+        and path.edges[place - 1] == walk.nodes[at]
+        and path.nodes[place] == @graph.edges[walk.edges[at]].data.node
+        and path.edges[place] == walk.nodes[at + 1]
+    }
+}
+
+// How many edges a path has taken when it makes this turn. It takes one for each turn, or two if it
+// has to come back to the node of the turn before.
+spec fn LineGraph.place_of_turn(self, walk: Walk, at: Int) -> Int {
+  require @graph.has_walk(walk) and -1 <= at < walk.edges.size
+  claim result >= at + 1
+
+  if at <= 0 { return at + 1 }
+  edge = @graph.nodes[walk.nodes[at]]
+  comes_back = edge.from != edge.to
+    and @graph.edges[walk.edges[at - 1]].data.node == @graph.edges[walk.edges[at]].data.node
+  @place_of_turn(walk, at - 1) + if comes_back { 2 } else { 1 }
 }
 
 spec fn Graph.has_turn(self, edge: Edge<Turn>) -> Bool {
