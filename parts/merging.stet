@@ -24,15 +24,26 @@ type MergePlan<K: Key + Copy + Owned> {
   ends: List<(Size, Size)>,
 }
   claim every pair in @ends { pair.0 < @groups.size and pair.1 < @groups.size }
+  // Groups are numbered in the Map's order, and each has a node.
+  claim every at, entry in @groups.entry_list() { entry.value == at and @new_nodes.has(at) }
 
 fn plan_merge<N: Owned, E: Owned, K: Key + Copy + Owned>(
   original: Graph<N, E>,
   key: fn(Size, N) -> K,
   policy: Policy,
 ) -> MergePlan<K> {
+  claim result.direction == original.direction and result.new_nodes.size == original.nodes.size
+  claim every number, node in original.nodes {
+    result.groups.get(key(number, node)) == result.new_nodes[number]
+  }
+
+  claim result.new_edges.size == original.edges.size
+  claim are_placed(original, result.new_nodes, result.new_edges, result.ends, policy)
+
   var groups = Map<K, Size>(), new_nodes = List<Size>()
   for number, node in original.nodes {
-    invariant every _, group in groups { group < groups.size }
+    invariant every at, entry in groups.entry_list() { entry.value == at and new_nodes.has(at) }
+    invariant every at in 0..number { groups.get(key(at, original.nodes[at])) == new_nodes[at] }
     invariant every group in new_nodes { group < groups.size }
 
     unused = groups.size
@@ -93,6 +104,8 @@ fn MergePlan.build(self) -> Graph<Group<K, Size>, List<Size>> {
   claim result.counts() == @counts() and result.direction == @direction
   claim every at, edge in result.edges { (edge.from, edge.to) == @ends[at] }
   claim lists_sources(result.edges, @new_edges)
+  claim lists_members(result.nodes, @new_nodes)
+  claim every at, group in result.nodes { group.key == @groups.entry_list()[at].key }
 
   var nodes = @groups.map((key, _) => Group<K, Size> { key, members: [] })
   for node, group in @new_nodes { nodes[group].members.push(node) }
@@ -135,4 +148,16 @@ spec fn lists_sources(edges: [Edge<List<Size>>], new_edges: [Size?]) -> Bool {
     and every source, new_edge in new_edges {
       if new_edge is some(at) { at < edges.size and edges[at].data.has(source) }
     }
+}
+
+// Each group names all of the nodes that went to it, in order, and no others.
+spec fn lists_members<K: Owned>(groups: [Group<K, Size>], new_nodes: [Size]) -> Bool {
+  (every at, group in groups {
+    is_rising(group.members)
+      and every member in group.members { member < new_nodes.size and new_nodes[member] == at }
+  }) and every node, at in new_nodes { at < groups.size and groups[at].members.has(node) }
+}
+
+spec fn is_rising(numbers: [Size]) -> Bool {
+  every at in 1..numbers.size { numbers[at - 1] < numbers[at] }
 }

@@ -44,6 +44,7 @@ pub fn quotient<N: Owned, E: Owned, K: Key + Copy + Owned>(
     result.graph.is_within(limit) and result.comes_from(original, policy)
   }
 
+  claim if succeeds { result.is_grouped_by(original, key) }
   claim if fails { MergePlan.build never called }
 
   plan = plan_merge(original, key, policy)
@@ -129,4 +130,20 @@ pub spec fn Quotient.comes_from<K: Key + Copy + Owned, N: Owned, E: Owned>(
     and are_placed(original, @plan.new_nodes, @plan.new_edges, @plan.ends, policy)
     and lists_sources(@graph.edges, @plan.new_edges)
     and every at, edge in @graph.edges { (edge.from, edge.to) == @plan.ends[at] }
+}
+
+// There's one group for each key that some node has, and its members are the nodes with that key.
+pub spec fn Quotient.is_grouped_by<K: Key + Copy + Owned, N: Owned, E: Owned>(
+  self,
+  original: Graph<N, E>,
+  key: fn(Size, N) -> K,
+) -> Bool {
+  groups = @graph.nodes
+  @plan.new_nodes.size == original.nodes.size
+    and lists_members(groups, @plan.new_nodes)
+    and groups.all_distinct(group => group.key)
+    and (every at, group in groups { group.members.size > 0 and @node_with(group.key) == at })
+    and every number, node in original.nodes {
+      groups[@plan.new_nodes[number]].key == key(number, node)
+    }
 }
