@@ -39,6 +39,7 @@ fn plan_merge<N: Owned, E: Owned, K: Key + Copy + Owned>(
 
   claim result.new_edges.size == original.edges.size
   claim are_placed(original, result.new_nodes, result.new_edges, result.ends, policy)
+  claim obeys_parallels(result.new_edges, result.ends, original.direction, policy.parallels)
 
   var groups = Map<K, Size>(), new_nodes = List<Size>()
   for number, node in original.nodes {
@@ -64,12 +65,23 @@ fn place_edges<N: Owned, E: Owned>(
   claim every pair in result.1 { new_nodes.has(pair.0) and new_nodes.has(pair.1) }
   claim result.0.size == original.edges.size
   claim are_placed(original, new_nodes, result.0, result.1, policy)
+  claim obeys_parallels(result.0, result.1, original.direction, policy.parallels)
 
   var new_edges = List<Size?>(), ends = List<(Size, Size)>(), merged = Map<(Size, Size), Size>()
   for edge in original.edges {
     invariant every pair, at in merged {
       at < ends.size and pair == original.direction.ends(ends[at].0, ends[at].1)
     }
+
+    invariant if policy.parallels is :merge {
+      every at, pair in ends { merged.get(original.direction.ends(pair.0, pair.1)) == at }
+    }
+
+    invariant every new_edge in new_edges {
+      if new_edge is some(at) { at < ends.size }
+    }
+
+    invariant obeys_parallels(new_edges, ends, original.direction, policy.parallels)
 
     (from, to) = (new_nodes[edge.from], new_nodes[edge.to])
     if from == to and policy.loops is :drop {
@@ -140,10 +152,31 @@ spec fn are_placed<N: Owned, E: Owned>(
     }
 }
 
-// Each new edge names all of the old edges that went to it, and no others.
+// Each new edge has an old one behind it. If parallel edges are kept, no two old edges share a new
+// one, and if they're merged, no two new edges are parallel.
+spec fn obeys_parallels(
+  new_edges: [Size?],
+  ends: [(Size, Size)],
+  direction: Direction,
+  parallels: Parallels,
+) -> Bool {
+  (every at, _ in ends { new_edges.has(at) }) and match parallels {
+    :keep => every number, new_edge in new_edges {
+      every earlier in 0..number { new_edge is none or new_edges[earlier] != new_edge }
+    }
+    :merge => every at, (from, to) in ends {
+      every earlier in 0..at {
+        ends[earlier] != (from, to) and (direction is :directed or ends[earlier] != (to, from))
+      }
+    }
+  }
+}
+
+// Each new edge names all of the old edges that went to it, in order, and no others.
 spec fn lists_sources(edges: [Edge<List<Size>>], new_edges: [Size?]) -> Bool {
   (every at, edge in edges {
-    every source in edge.data { source < new_edges.size and new_edges[source] == at }
+    is_rising(edge.data)
+      and every source in edge.data { source < new_edges.size and new_edges[source] == at }
   })
     and every source, new_edge in new_edges {
       if new_edge is some(at) { at < edges.size and edges[at].data.has(source) }
@@ -160,4 +193,16 @@ spec fn lists_members<K: Owned>(groups: [Group<K, Size>], new_nodes: [Size]) -> 
 
 spec fn is_rising(numbers: [Size]) -> Bool {
   every at in 1..numbers.size { numbers[at - 1] < numbers[at] }
+}
+
+// What a policy promises, in terms of the merged graph alone, whose edges list their sources.
+pub spec fn Policy.is_obeyed_by<N: Owned, S: Owned>(self, graph: Graph<N, List<S>>) -> Bool {
+  every at, edge in graph.edges {
+    edge.data.size > 0 and (@loops is :keep or edge.from != edge.to) and match @parallels {
+      :keep => edge.data.size == 1
+      :merge => every earlier in 0..at {
+        not graph.edges[earlier].leads(edge.from, edge.to, graph.direction)
+      }
+    }
+  }
 }

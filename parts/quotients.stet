@@ -44,7 +44,10 @@ pub fn quotient<N: Owned, E: Owned, K: Key + Copy + Owned>(
     result.graph.is_within(limit) and result.comes_from(original, policy)
   }
 
-  claim if succeeds { result.is_grouped_by(original, key) }
+  claim if succeeds {
+    result.is_grouped_by(original, key) and policy.is_obeyed_by(result.graph)
+  }
+
   claim if fails { MergePlan.build never called }
 
   plan = plan_merge(original, key, policy)
@@ -58,6 +61,16 @@ pub fn simplify<N: Owned, E: Owned>(
   policy: Policy,
   limit: Limit,
 ) -> Quotient<Size> fails TooLarge {
+  claim if fails TooLarge(refusal) { refusal.limit == limit and not limit.allows(refusal.needed) }
+  claim if succeeds {
+    result.graph.is_within(limit)
+      and result.comes_from(original, policy)
+      and result.is_grouped_by(original, (node, _) => node)
+      and policy.is_obeyed_by(result.graph)
+  }
+
+  claim if fails { MergePlan.build never called }
+
   quotient(original, (node, _) => node, policy, limit)
 }
 
@@ -125,7 +138,8 @@ pub spec fn Quotient.comes_from<K: Key + Copy + Owned, N: Owned, E: Owned>(
   original: Graph<N, E>,
   policy: Policy,
 ) -> Bool {
-  @plan.new_edges.size == original.edges.size
+  @graph.direction == original.direction
+    and @plan.new_edges.size == original.edges.size
     and @graph.edges.size == @plan.ends.size
     and are_placed(original, @plan.new_nodes, @plan.new_edges, @plan.ends, policy)
     and lists_sources(@graph.edges, @plan.new_edges)
