@@ -183,6 +183,12 @@ pub fn Product.translate(self, walk: Walk) -> (Walk, Walk) fails NotAWalk {
     }
   }
 
+  // Each takes the edges that the walk's moves follow in its original, in order.
+  claim if succeeds {
+    result.0.edges == walk.edges.filter_map(edge => @graph.edges[edge].data.left.edge())
+      and result.1.edges == walk.edges.filter_map(edge => @graph.edges[edge].data.right.edge())
+  }
+
   @graph.check_walk(walk)
   start = @graph.nodes[walk.nodes[0]]
   var left = Walk.at(start.left), right = Walk.at(start.right)
@@ -220,6 +226,10 @@ pub spec fn Product.comes_from<A: Owned, E: Owned, B: Owned, F: Owned>(
       left.has_motion(edge.data.left, pairs[edge.from].left, pairs[edge.to].left)
         and right.has_motion(edge.data.right, pairs[edge.from].right, pairs[edge.to].right)
     }
+}
+
+spec fn Motion.edge(self) -> Size? {
+  if self is :follows(edge) { edge } else { none }
 }
 
 spec fn Graph.has_motion(self, motion: Motion, from: Int, to: Int) -> Bool {

@@ -46,6 +46,8 @@ fn build_union<A: Owned, E: Owned, B: Owned, F: Owned>(
   left: Graph<A, E>,
   right: Graph<B, F>,
 ) -> Union {
+  claim if left.direction == right.direction { result.comes_from(left, right) }
+
   left_node_count = left.nodes.size
   nodes = left.node_sources(:left) + right.node_sources(:right)
   edges = left.edge_sources(:left, 0) + right.edge_sources(:right, left_node_count)
@@ -95,6 +97,13 @@ pub fn Union.translate(self, walk: Walk) -> (Side, Walk) fails NotAWalk {
     }
   }
 
+  // It's the same walk, step for step.
+  claim if succeeds {
+    result.1.nodes == walk.nodes.map(node => @graph.nodes[node].number)
+      and result.1.edges == walk.edges.map(edge => @graph.edges[edge].data.number)
+      and result.0 == @graph.nodes[walk.nodes[0]].side
+  }
+
   @graph.check_walk(walk)
   start = @graph.nodes[walk.nodes[0]]
   var path = Walk.at(start.number)
@@ -113,7 +122,8 @@ pub fn Union.translate(self, walk: Walk) -> (Side, Walk) fails NotAWalk {
   (start.side, path)
 }
 
-// Each node is a real one, and each edge joins the same nodes as the one that it names.
+// Each node and edge of both originals is named once, in order, and each edge joins the same nodes
+// as the one that it names.
 pub spec fn Union.comes_from<A: Owned, E: Owned, B: Owned, F: Owned>(
   self,
   left: Graph<A, E>,
@@ -121,8 +131,23 @@ pub spec fn Union.comes_from<A: Owned, E: Owned, B: Owned, F: Owned>(
 ) -> Bool {
   @graph.direction == left.direction
     and @graph.direction == right.direction
+    and @left_node_count == left.nodes.size
+    and @left_edge_count == left.edges.size
+    and @graph.nodes.size == left.nodes.size + right.nodes.size
+    and @graph.edges.size == left.edges.size + right.edges.size
+    and (every at, node in @graph.nodes { is_source_at(node, at, left.nodes.size) })
+    and (every at, edge in @graph.edges { is_source_at(edge.data, at, left.edges.size) })
     and @has_side(:left, left)
     and @has_side(:right, right)
+}
+
+spec fn is_source_at(source: Source, at: Int, left_count: Int) -> Bool {
+  (source.side is :left) == (at < left_count) and source.place(left_count) == at
+}
+
+// Where a node or an edge is in a disjoint union, given how many the left original has.
+spec fn Source.place(self, left_count: Int) -> Int {
+  if @side is :left { @number } else { left_count + @number }
 }
 
 spec fn Union.has_side<N: Owned, E: Owned>(self, side: Side, original: Graph<N, E>) -> Bool {
