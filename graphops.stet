@@ -21,3 +21,4 @@ part parts/merging
 part parts/quotients
 part parts/keyed_unions
 part parts/networks
+part proofs/merge_lemmas

@@ -39,10 +39,32 @@ pub fn union_by_key<N: Owned, E: Owned, F: Owned, K: Key + Copy + Owned>(
   }
 
   claim if succeeds { result.graph.is_within(limit) }
+  claim if succeeds { result.comes_from(left, right, policy) }
+  claim if succeeds { result.is_grouped_by(left, right, key) }
+  claim if succeeds { policy.is_obeyed_by(result.graph) }
   claim if fails { MergePlan.build never called }
 
   (apart, plan) = plan_union(left, right, key, policy)
   limit.check(plan.counts())
+  united = build_keyed_union(apart, plan)
+  proof keyed_union_obeys(united, policy)
+  united
+}
+
+fn build_keyed_union<K: Key + Copy + Owned>(
+  take apart: Union,
+  take plan: MergePlan<K>,
+) -> KeyedUnion<K> {
+  proved require apart.is_in_order()
+  proved require plan.new_nodes.size == apart.graph.nodes.size
+  proved require plan.new_edges.size == apart.graph.edges.size
+  claim identical(result.apart, apart) and identical(result.plan, plan)
+  claim result.graph.counts() == plan.counts() and result.graph.direction == plan.direction
+  claim every at, edge in result.graph.edges { (edge.from, edge.to) == plan.ends[at] }
+  claim every at, group in result.graph.nodes { group.key == plan.groups.entry_list()[at].key }
+  claim result.names_nodes()
+  claim result.names_edges()
+
   graph = plan.build().map(
     group => Group { key: group.key, members: group.members.map(node => apart.graph.nodes[node]) },
     edges => edges.map(edge => apart.graph.edges[edge].data),
@@ -121,3 +143,71 @@ fn KeyedUnion.crossings(self, source: Source, group: Size) -> List<Crossing> {
 fn Leg.at(node: Source) -> Leg { Leg { side: node.side, walk: Walk.at(node.number) } }
 
 fn Leg.end(self) -> Source { Source { side: @side, number: @walk.end() } }
+
+// Each node of both originals is a member of one group. Each edge is either dropped by the policy,
+// or named by one edge, between the groups of its ends. Nothing else is named, and nothing twice.
+pub spec fn KeyedUnion.comes_from<K: Key + Copy + Owned, A: Owned, E: Owned, B: Owned, F: Owned>(
+  self,
+  left: Graph<A, E>,
+  right: Graph<B, F>,
+  policy: Policy,
+) -> Bool {
+  apart = @apart.graph
+  @apart.comes_from(left, right)
+    and @graph.direction == apart.direction
+    and @plan.new_edges.size == apart.edges.size
+    and are_placed(apart, @plan.new_nodes, @plan.new_edges, @plan.ends, policy)
+    and @graph.edges.size == @plan.ends.size
+    and (every at, edge in @graph.edges { (edge.from, edge.to) == @plan.ends[at] })
+    and @names_nodes()
+    and @names_edges()
+}
+
+spec fn KeyedUnion.names_nodes(self) -> Bool {
+  sources = @apart.graph.nodes
+  (every at, group in @graph.nodes {
+    group.members.all_distinct(member => member) and every member in group.members {
+      place = member.place(@apart.left_node_count)
+      sources.get(place) == member and @plan.new_nodes.get(place) == at
+    }
+  })
+    and every place, at in @plan.new_nodes {
+      place < sources.size
+        and at < @graph.nodes.size
+        and @graph.nodes[at].members.has(sources[place])
+    }
+}
+
+spec fn KeyedUnion.names_edges(self) -> Bool {
+  sources = @apart.graph.edges
+  (every at, edge in @graph.edges {
+    edge.data.all_distinct(source => source) and every source in edge.data {
+      place = source.place(@apart.left_edge_count)
+      place < min(sources.size, @plan.new_edges.size)
+        and sources[place].data == source
+        and @plan.new_edges[place] == at
+    }
+  })
+    and every place, new_edge in @plan.new_edges {
+      if new_edge is some(at) {
+        place < sources.size
+          and at < @graph.edges.size
+          and @graph.edges[at].data.has(sources[place].data)
+      }
+    }
+}
+
+// There's one group for each key that some node has, and each of its members has that key.
+pub spec fn KeyedUnion.is_grouped_by<K: Key + Copy + Owned, N: Owned, E: Owned, F: Owned>(
+  self,
+  left: Graph<N, E>,
+  right: Graph<N, F>,
+  key: fn(Size, N) -> K,
+) -> Bool {
+  @graph.nodes.all_distinct(group => group.key) and every at, group in @graph.nodes {
+    group.members.size > 0 and @node_with(group.key) == at and every member in group.members {
+      nodes = if member.side is :left { left.nodes[..] } else { right.nodes[..] }
+      member.number < nodes.size and key(member.number, nodes[member.number]) == group.key
+    }
+  }
+}

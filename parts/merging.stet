@@ -192,7 +192,9 @@ spec fn lists_members<K: Owned>(groups: [Group<K, Size>], new_nodes: [Size]) -> 
 }
 
 spec fn is_rising(numbers: [Size]) -> Bool {
-  every at in 1..numbers.size { numbers[at - 1] < numbers[at] }
+  every at, number in numbers {
+    every earlier in 0..at { numbers[earlier] < number }
+  }
 }
 
 // What a policy promises, in terms of the merged graph alone, whose edges list their sources.

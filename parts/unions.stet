@@ -135,10 +135,14 @@ pub spec fn Union.comes_from<A: Owned, E: Owned, B: Owned, F: Owned>(
     and @left_edge_count == left.edges.size
     and @graph.nodes.size == left.nodes.size + right.nodes.size
     and @graph.edges.size == left.edges.size + right.edges.size
-    and (every at, node in @graph.nodes { is_source_at(node, at, left.nodes.size) })
-    and (every at, edge in @graph.edges { is_source_at(edge.data, at, left.edges.size) })
+    and @is_in_order()
     and @has_side(:left, left)
     and @has_side(:right, right)
+}
+
+spec fn Union.is_in_order(self) -> Bool {
+  (every at, node in @graph.nodes { is_source_at(node, at, @left_node_count) })
+    and every at, edge in @graph.edges { is_source_at(edge.data, at, @left_edge_count) }
 }
 
 spec fn is_source_at(source: Source, at: Int, left_count: Int) -> Bool {
