@@ -22,3 +22,4 @@ part parts/quotients
 part parts/keyed_unions
 part parts/networks
 part proofs/merge_lemmas
+part proofs/search_lemmas

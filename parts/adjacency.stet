@@ -38,6 +38,8 @@ data Neighbor { node: Size, edge: Size }
 
 // For each node, every edge that leaves it, in order, and where that leads.
 fn Graph.exits(self) -> List<List<Neighbor>> {
+  claim @has_neighbors(result)
+
   var lists = List.filled(@nodes.size, List<Neighbor>())
   for number, edge in @edges {
     lists[edge.from].push(Neighbor { node: edge.to, edge: number })
@@ -51,12 +53,45 @@ fn Graph.exits(self) -> List<List<Neighbor>> {
 
 // For each node, the other nodes that it leads to, each once and with the first edge that does.
 fn Graph.neighbors(self) -> List<List<Neighbor>> {
-  var lists = @exits()
-  for node, edit list in lists {
-    list.retain(neighbor => neighbor.node != node)
-    list.sort_by(neighbor => neighbor.node)
-    list.dedup_by(neighbor => neighbor.node)
-  }
+  claim @has_neighbors(result)
 
+  var lists = @exits()
+  for node, edit list in lists { keep_first_to_each(edit list, node) }
   lists
+}
+
+fn keep_first_to_each(edit exits: List<Neighbor>, from: Size) {
+  claim every exit in exits { (old exits).has(exit) }
+  claim every exit in old exits { exit.node == from or leads_to(exits, exit.node) }
+
+  exits.retain(neighbor => neighbor.node != from)
+  exits.sort_by(neighbor => neighbor.node)
+  proof dedup_keeps_nodes(exits)
+  exits.dedup_by(neighbor => neighbor.node)
+}
+
+// There's a list for each node, and each exit in it is a real edge from there.
+spec fn Graph.has_exits(self, lists: [List<Neighbor>]) -> Bool {
+  lists.size == @nodes.size and every node, list in lists {
+    every exit in list {
+      exit.edge < @edges.size and @edges[exit.edge].leads(node, exit.node, @direction)
+    }
+  }
+}
+
+// The lists have only real edges, and every way from one node to another.
+spec fn Graph.has_neighbors(self, lists: [List<Neighbor>]) -> Bool {
+  @has_exits(lists) and every edge in @edges { lists_edge(lists, edge.from, edge.to, @direction) }
+}
+
+spec fn lists_edge(lists: [List<Neighbor>], from: Size, to: Size, direction: Direction) -> Bool {
+  from < lists.size
+    and to < lists.size
+    and if from != to {
+      leads_to(lists[from], to) and (direction is :directed or leads_to(lists[to], from))
+    }
+}
+
+spec fn leads_to(exits: [Neighbor], node: Int) -> Bool {
+  any exit in exits { exit.node == node }
 }
