@@ -13,7 +13,10 @@ pub type Power { pub readonly graph: Graph<Size, Route>, trees: List<Branch>, ti
 // The exact size of `power(original, hops, …)`. There's no formula for it, so this searches from
 // every node as `power` does, but it only needs memory in proportion to the original.
 pub fn power_size<N: Owned, E: Owned>(original: Graph<N, E>, hops: Size) -> Counts {
+  claim result.nodes == original.nodes.size and result.edges == original.near_pairs(hops)
+
   var search = Search.of(original, hops)
+  proof same_pairs(original, search.neighbors, hops, original.nodes.size)
   search.count(none)
 }
 
@@ -25,11 +28,14 @@ pub fn power_size<N: Owned, E: Owned>(original: Graph<N, E>, hops: Size) -> Coun
 // Counting stops once it's over the limit, so a refusal may name fewer edges than `power_size`.
 pub fn power<N: Owned, E: Owned>(original: Graph<N, E>, hops: Size, limit: Limit) -> Power
     fails TooLarge {
-  tested claim succeeds == limit.allows(power_size(original, hops))
-  tested claim if succeeds { result.graph.counts() == power_size(original, hops) }
+  claim succeeds
+    == (original.nodes.size <= limit.nodes and original.near_pairs(hops) <= limit.edges)
+  claim if succeeds { result.graph.counts() == power_size(original, hops) }
+  claim if succeeds { result.graph.is_within(limit) }
   claim if fails { Search.build never called }
 
   var search = Search.of(original, hops)
+  proof same_pairs(original, search.neighbors, hops, original.nodes.size)
   limit.check(search.count(limit))
   search.build()
 }
@@ -53,6 +59,26 @@ pub fn Power.translate(self, walk: Walk) -> Walk fails NotAWalk {
   path
 }
 
+// Whether some walk of at most `hops` edges leads from one node to the other.
+pub spec fn Graph.reaches(self, from: Int, to: Int, hops: Int) -> Bool {
+  decreases hops
+
+  if hops <= 0 { return hops == 0 and from == to }
+  from == to or any via in 0..@nodes.size {
+    @reaches(from, via, hops - 1) and any edge in @edges { edge.leads(via, to, @direction) }
+  }
+}
+
+// The number of pairs of different nodes that are within `hops`. An undirected pair counts once.
+pub spec fn Graph.near_pairs(self, hops: Int) -> Int {
+  range_list(0, @nodes.size).sum(from => @near_pairs_from(from, hops))
+}
+
+spec fn Graph.near_pairs_from(self, from: Int, hops: Int) -> Int {
+  range_list(0, @nodes.size)
+    .count(to => is_possible(from, to, @nodes.size, @direction) and @reaches(from, to, hops))
+}
+
 // A breadth-first search that can be run from one node after another. Between runs, no node is
 // marked in `is_reached`.
 type Search {
@@ -61,6 +87,10 @@ type Search {
   neighbors: List<List<Neighbor>>,
   is_reached: List<Bool>,
 }
+  claim @is_reached.size == @neighbors.size and every mark in @is_reached { not mark }
+  claim every list in @neighbors {
+    every next in list { next.node < @neighbors.size }
+  }
 
 fn Search.of<N: Owned, E: Owned>(graph: Graph<N, E>, max_hops: Size) -> Search {
   Search {
@@ -73,6 +103,12 @@ fn Search.of<N: Owned, E: Owned>(graph: Graph<N, E>, max_hops: Size) -> Search {
 
 // Adds the tree of shortest walks from one node to the end of `trees`.
 fn Search.grow(edit self, root: Size, edit trees: List<Branch>) {
+  require root < @neighbors.size
+  claim @direction == old @direction and @max_hops == old @max_hops and @neighbors == old @neighbors
+  claim (old trees).is_prefix_of(trees)
+  claim is_tree(trees, old trees.size, root, @neighbors, @max_hops)
+  claim is_explored(trees, old trees.size, trees.size, @neighbors, @max_hops)
+
   first = trees.size
   trees.push(Branch { node: root, hops: 0 })
   @is_reached[root] = true
@@ -81,15 +117,29 @@ fn Search.grow(edit self, root: Size, edit trees: List<Branch>) {
   // skipped.
   full = first + @neighbors.size
   for parent in first..full {
+    invariant (old trees).is_prefix_of(trees) and parent <= trees.size
+    invariant is_tree(trees, first, root, @neighbors, @max_hops)
+    invariant is_explored(trees, first, parent, @neighbors, @max_hops)
+    invariant @is_reached.size == @neighbors.size and marks_tree(@is_reached, trees, first)
+    invariant parent == trees.size or trees[trees.size - 1].hops <= trees[parent].hops + 1
+
+    proof tree_fits(trees, first, root, @neighbors, @max_hops)
     if parent == trees.size or trees.size == full or trees[parent].hops == @max_hops { break }
     Branch { node, hops, .. } = trees[parent]
-    for next in @neighbors[node] {
+    spec before = trees
+    for done, next in @neighbors[node] {
+      invariant before.is_prefix_of(trees) and trees[trees.size - 1].hops <= hops + 1
+      invariant is_tree(trees, first, root, @neighbors, @max_hops)
+      invariant @is_reached.size == @neighbors.size and marks_tree(@is_reached, trees, first)
+      invariant every earlier in 0..done { @is_reached[@neighbors[node][earlier].node] }
+
       if @is_reached[next.node] { continue }
       @is_reached[next.node] = true
       trees.push(Branch { node: next.node, hops: hops + 1, edge: next.edge, parent })
     }
   }
 
+  proof tree_fits(trees, first, root, @neighbors, @max_hops)
   for branch in trees[first..] { @is_reached[branch.node] = false }
 }
 
@@ -99,11 +149,20 @@ fn Search.makes_edge(self, root: Size, node: Size) -> Bool {
 }
 
 fn Search.count(edit self, stop_over: Limit?) -> Counts {
+  spec all_edges = old edges_before(@neighbors.size, @neighbors, @direction, @max_hops)
+  claim @direction == old @direction and @max_hops == old @max_hops and @neighbors == old @neighbors
+  claim result.nodes == @neighbors.size and result.edges <= all_edges
+  claim result.edges == all_edges or (stop_over is some(limit) and not limit.allows(result))
+
   var counts = Counts { nodes: @neighbors.size, edges: 0 }, tree = List<Branch>()
   for root in 0..@neighbors.size {
+    invariant counts.edges == edges_before(root, @neighbors, @direction, @max_hops)
+
+    proof edges_add_up(root, @neighbors.size, @neighbors, @direction, @max_hops)
     if stop_over is some(limit) and not limit.allows(counts) { break }
     tree.clear()
     @grow(root, edit tree)
+    proof tree_counts_edges(tree, 0, root, @neighbors, @direction, @max_hops)
     counts.edges += tree.count(branch => @makes_edge(root, branch.node))
   }
 
@@ -111,12 +170,25 @@ fn Search.count(edit self, stop_over: Limit?) -> Counts {
 }
 
 fn Search.build(edit self) -> Power {
+  claim result.graph.nodes.size == old @neighbors.size
+  claim result.graph.edges.size
+    == old edges_before(@neighbors.size, @neighbors, @direction, @max_hops)
+
   var graph = Graph<Size, Route>.new(@direction, List.filled_by(@neighbors.size, node => node))
   var trees = List<Branch>(), tips = List<Size>()
   for root in 0..@neighbors.size {
+    invariant graph.edges.size == edges_before(root, @neighbors, @direction, @max_hops)
+
     first = trees.size
     @grow(root, edit trees)
+    proof tree_counts_edges(trees, first, root, @neighbors, @direction, @max_hops)
+    spec before = graph.edges.size
     for tip in first..trees.size {
+      invariant graph.edges.size
+        == before + trees[first..tip].count(
+          branch => is_possible(root, branch.node, @neighbors.size, @direction)
+        )
+
       Branch { node, hops, .. } = trees[tip]
       if not @makes_edge(root, node) { continue }
       graph.join(root, node, Route { edge: tips.size, hops })

@@ -52,7 +52,9 @@ pub fn quotient<N: Owned, E: Owned, K: Key + Copy + Owned>(
 
   plan = plan_merge(original, key, policy)
   limit.check(plan.counts())
-  Quotient { graph: plan.build(), plan, original_exits: original.exits() }
+  graph = plan.build()
+  proof quotient_obeys(original, plan, graph, policy)
+  Quotient { graph, plan, original_exits: original.exits() }
 }
 
 // Applies a policy to a graph's own self-loops and parallel edges. The nodes keep their numbers.
