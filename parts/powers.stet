@@ -31,7 +31,10 @@ pub fn power<N: Owned, E: Owned>(original: Graph<N, E>, hops: Size, limit: Limit
   claim succeeds
     == (original.nodes.size <= limit.nodes and original.near_pairs(hops) <= limit.edges)
   claim if succeeds { result.graph.counts() == power_size(original, hops) }
-  claim if succeeds { result.graph.is_within(limit) }
+  claim if succeeds {
+    result.graph.is_within(limit) and result.comes_from(original)
+  }
+
   claim if fails { Search.build never called }
 
   var search = Search.of(original, hops)
@@ -43,20 +46,86 @@ pub fn power<N: Owned, E: Owned>(original: Graph<N, E>, hops: Size, limit: Limit
 // The original's walk that an edge of the power stands for, from its `from` to its `to`.
 pub fn Power.walk_of(self, edge: Size) -> Walk {
   require edge < @graph.edges.size
+  claim every original: Original {
+    if @comes_from(original) {
+      original.has_walk(result)
+        and result.nodes[0] == @graph.edges[edge].from
+        and result.end() == @graph.edges[edge].to
+        and result.edges.size == @graph.edges[edge].data.hops
+    }
+  }
 
   walk_from_root(@trees, @tips[edge])
 }
 
 // Returns the original's walk that takes each edge's route in turn.
 pub fn Power.translate(self, walk: Walk) -> Walk fails NotAWalk {
+  claim succeeds == @graph.has_walk(walk)
+  claim if succeeds {
+    every original: Original {
+      if @comes_from(original) {
+        original.has_walk(result) and @goes_the_same_way(result, walk, walk.edges.size)
+      }
+    }
+  }
+
   @graph.check_walk(walk)
   var path = Walk.at(walk.nodes[0])
-  for edge in walk.edges {
+  for at, edge in walk.edges {
+    invariant every original: Original {
+      if @comes_from(original) {
+        original.has_walk(path) and @goes_the_same_way(path, walk, at)
+      }
+    }
+
     leg = @walk_of(edge)
     path.extend(if leg.nodes[0] == path.end() { leg } else { leg.reversed() })
   }
 
   path
+}
+
+// Each node is the original's with its number, and each edge names a route of real edges between
+// its ends.
+pub spec fn Power.comes_from<N: Owned, E: Owned>(self, original: Graph<N, E>) -> Bool {
+  @graph.direction == original.direction
+    and @graph.nodes.size == original.nodes.size
+    and (every number, node in @graph.nodes { node == number })
+    and original.has_forest(@trees)
+    and are_routes(@graph.edges, @trees, @tips)
+}
+
+spec fn are_routes(edges: [Edge<Route>], trees: [Branch], tips: [Size]) -> Bool {
+  is_forest(trees) and tips.size == edges.size and every at, edge in edges {
+    tip = tips[at]
+    tip < trees.size
+      and edge.data.edge == at
+      and edge.data.hops == trees[tip].hops
+      and edge.from == trees[ancestor(trees, tip, 0)].node
+      and edge.to == trees[tip].node
+  }
+}
+
+// The path passes the nodes of the walk's first `count` steps, each a route's length after the
+// last.
+spec fn Power.goes_the_same_way(self, path: Walk, walk: Walk, count: Int) -> Bool {
+  require @graph.has_walk(walk) and 0 <= count <= walk.edges.size
+
+  path.edges.size == @hops_before(walk, count) and every at in 0..=count {
+    @hops_before(walk, at) <= path.edges.size
+      and path.nodes[@hops_before(walk, at)] == walk.nodes[at]
+  }
+}
+
+spec fn Power.hops_before(self, walk: Walk, at: Int) -> Int {
+  require @graph.has_walk(walk) and 0 <= at <= walk.edges.size
+  claim result >= 0
+
+  if at == 0 {
+    0
+  } else {
+    @hops_before(walk, at - 1) + @graph.edges[walk.edges[at - 1]].data.hops
+  }
 }
 
 // Whether some walk of at most `hops` edges leads from one node to the other.
@@ -174,13 +243,21 @@ fn Search.build(edit self) -> Power {
   claim result.graph.edges.size
     == old edges_before(@neighbors.size, @neighbors, @direction, @max_hops)
 
+  claim result.graph.direction == old @direction
+  claim every number, node in result.graph.nodes { node == number }
+  claim are_routes(result.graph.edges, result.trees, result.tips)
+  claim follows_neighbors(result.trees, old @neighbors)
+
   var graph = Graph<Size, Route>.new(@direction, List.filled_by(@neighbors.size, node => node))
   var trees = List<Branch>(), tips = List<Size>()
   for root in 0..@neighbors.size {
     invariant graph.edges.size == edges_before(root, @neighbors, @direction, @max_hops)
+    invariant are_routes(graph.edges, trees, tips) and follows_neighbors(trees, @neighbors)
 
     first = trees.size
+    spec earlier = trees
     @grow(root, edit trees)
+    proof forest_grows(earlier, trees, root, @neighbors, @max_hops)
     proof tree_counts_edges(trees, first, root, @neighbors, @direction, @max_hops)
     spec before = graph.edges.size
     for tip in first..trees.size {
@@ -188,6 +265,8 @@ fn Search.build(edit self) -> Power {
         == before + trees[first..tip].count(
           branch => is_possible(root, branch.node, @neighbors.size, @direction)
         )
+
+      invariant are_routes(graph.edges, trees, tips)
 
       Branch { node, hops, .. } = trees[tip]
       if not @makes_edge(root, node) { continue }

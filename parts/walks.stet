@@ -22,10 +22,21 @@ pub fn Walk.step(edit self, edge: Size, to: Size) {
 
 pub fn Walk.end(self) -> Size { @nodes[@edges.size] }
 
-fn Walk.reversed(self) -> Walk { Walk { nodes: @nodes.reversed(), edges: @edges.reversed() } }
+fn Walk.reversed(self) -> Walk {
+  claim result.nodes == @nodes.reversed() and result.edges == @edges.reversed()
+  claim every original: Original {
+    if original.direction is :undirected and original.has_walk(self) { original.has_walk(result) }
+  }
+
+  Walk { nodes: @nodes.reversed(), edges: @edges.reversed() }
+}
 
 fn Walk.extend(edit self, rest: Walk) {
   require rest.nodes[0] == @end()
+  claim @nodes == old @nodes + rest.nodes[1..] and @edges == old @edges + rest.edges
+  claim every original: Original {
+    if original.has_walk(old self) and original.has_walk(rest) { original.has_walk(self) }
+  }
 
   for at, edge in rest.edges { @step(edge, rest.nodes[at + 1]) }
 }
@@ -77,11 +88,52 @@ pub fn Graph.walk_through(self, nodes: [Size]) -> Walk fails NotAWalk {
 data Branch { node: Size, hops: Size, edge: Size = 0, parent: Size = 0 }
 
 fn walk_from_root(tree: [Branch], tip: Size) -> Walk {
+  claim if is_forest(tree) and tip < tree.size {
+    result.edges.size == tree[tip].hops
+      and (every at, node in result.nodes { node == tree[ancestor(tree, tip, at)].node })
+      and every at, edge in result.edges { edge == tree[ancestor(tree, tip, at + 1)].edge }
+  }
+
   var branch = tree[tip], backward = Walk.at(branch.node)
-  for _ in 0..branch.hops {
+  spec hops = branch.hops
+  for done in 0..branch.hops {
+    invariant backward.edges.size == done
+    invariant if is_forest(tree) {
+      branch == tree[ancestor(tree, tip, hops - done)]
+        and (every at, node in backward.nodes { node == tree[ancestor(tree, tip, hops - at)].node })
+        and every at, edge in backward.edges { edge == tree[ancestor(tree, tip, hops - at)].edge }
+    }
+
     backward.step(branch.edge, tree[branch.parent].node)
     branch = tree[branch.parent]
   }
 
   backward.reversed()
+}
+
+// Each branch is a root, or is one hop beyond an earlier one.
+spec fn is_forest(trees: [Branch]) -> Bool {
+  every at, branch in trees {
+    branch.hops == 0 or (branch.parent < at and branch.hops == trees[branch.parent].hops + 1)
+  }
+}
+
+// Each branch is at a real node, and got there by a real edge.
+spec fn Graph.has_forest(self, trees: [Branch]) -> Bool {
+  is_forest(trees) and every branch in trees {
+    branch.node < @nodes.size
+      and if branch.hops > 0 {
+        branch.edge < @edges.size
+          and @edges[branch.edge].leads(trees[branch.parent].node, branch.node, @direction)
+      }
+  }
+}
+
+// The branch on the way to `tip` that's this many hops from the root.
+spec fn ancestor(trees: [Branch], tip: Int, hops: Int) -> Int {
+  require is_forest(trees) and 0 <= tip < trees.size and hops >= 0
+  decreases tip
+  claim 0 <= result <= tip and trees[result].hops == min(hops, trees[tip].hops)
+
+  if trees[tip].hops <= hops { tip } else { ancestor(trees, trees[tip].parent, hops) }
 }

@@ -251,3 +251,69 @@ proof fn edges_add_up(
   claim edges_before(root + 1, neighbors, direction, hops)
     <= edges_before(end, neighbors, direction, hops)
 }
+
+proof fn ancestor_is_parent(trees: [Branch], tip: Int, hops: Int) {
+  require is_forest(trees) and 0 <= tip < trees.size and 0 <= hops < trees[tip].hops
+
+  about ancestor(trees, tip, hops)
+
+  decreases tip
+
+  claim ancestor(trees, tip, hops) == trees[ancestor(trees, tip, hops + 1)].parent
+
+  if trees[tip].hops > hops + 1 { ancestor_is_parent(trees, trees[tip].parent, hops) }
+}
+
+spec fn follows_neighbors(trees: [Branch], neighbors: [List<Neighbor>]) -> Bool {
+  is_forest(trees) and every branch in trees {
+    branch.node < neighbors.size
+      and if branch.hops > 0 {
+        from = trees[branch.parent].node
+        from < neighbors.size
+          and neighbors[from].has(Neighbor { node: branch.node, edge: branch.edge })
+      }
+  }
+}
+
+// Adding a tree leaves the roots of the earlier branches as they were.
+proof fn forest_grows(
+  earlier: [Branch],
+  trees: [Branch],
+  root: Int,
+  neighbors: [List<Neighbor>],
+  max_hops: Int,
+) {
+  require follows_neighbors(earlier, neighbors) and earlier.is_prefix_of(trees)
+  require is_tree(trees, earlier.size, root, neighbors, max_hops)
+  claim follows_neighbors(trees, neighbors)
+  claim every tip in 0..trees.size {
+    ancestor(trees, tip, 0)
+      == if tip < earlier.size { ancestor(earlier, tip, 0) } else { earlier.size }
+  }
+
+  prove is_forest(trees)
+  prove every tip in 0..trees.size {
+    ancestor(trees, tip, 0)
+      == if tip < earlier.size { ancestor(earlier, tip, 0) } else { earlier.size }
+  } by {
+    root_after_growing(earlier, trees, tip)
+  }
+}
+
+proof fn root_after_growing(earlier: [Branch], trees: [Branch], tip: Int) {
+  require is_forest(earlier) and is_forest(trees) and earlier.is_prefix_of(trees)
+  require 0 <= tip < trees.size
+  require every at in earlier.size..trees.size {
+    if at == earlier.size {
+      trees[at].hops == 0
+    } else {
+      trees[at].hops > 0 and trees[at].parent >= earlier.size
+    }
+  }
+
+  decreases tip
+  claim ancestor(trees, tip, 0)
+    == if tip < earlier.size { ancestor(earlier, tip, 0) } else { earlier.size }
+
+  if trees[tip].hops > 0 { root_after_growing(earlier, trees, trees[tip].parent) }
+}
