@@ -96,6 +96,18 @@ fn Direction.ends(self, from: Size, to: Size) -> (Size, Size) {
   if self is :undirected and to < from { (to, from) } else { (from, to) }
 }
 
+// No edge is a self-loop, and no two are parallel.
+pub spec fn Graph.is_simple(self) -> Bool {
+  every at, edge in @edges {
+    edge.from != edge.to
+      and every earlier in 0..at { not @edges[earlier].leads(edge.from, edge.to, @direction) }
+  }
+}
+
+spec fn has_edge<E: Owned>(edges: [Edge<E>], from: Int, to: Int) -> Bool {
+  any edge in edges { edge.from == from and edge.to == to }
+}
+
 // A directed graph can't be combined with an undirected one, since the result would be neither.
 pub data MixedDirections {}
 

@@ -35,12 +35,16 @@ pub fn power<N: Owned, E: Owned>(original: Graph<N, E>, hops: Size, limit: Limit
     result.graph.is_within(limit) and result.comes_from(original)
   }
 
+  claim if succeeds { result.joins_near_pairs(original, hops) }
   claim if fails { Search.build never called }
 
   var search = Search.of(original, hops)
   proof same_pairs(original, search.neighbors, hops, original.nodes.size)
   limit.check(search.count(limit))
-  search.build()
+  spec neighbors = search.neighbors
+  near = search.build()
+  proof near_is_reached(original, neighbors, hops)
+  near
 }
 
 // The original's walk that an edge of the power stands for, from its `from` to its `to`.
@@ -93,6 +97,29 @@ pub spec fn Power.comes_from<N: Owned, E: Owned>(self, original: Graph<N, E>) ->
     and (every number, node in @graph.nodes { node == number })
     and original.has_forest(@trees)
     and are_routes(@graph.edges, @trees, @tips)
+}
+
+// Two different nodes have one edge if they're within `hops`, and otherwise none. No walk is
+// shorter than an edge's route.
+pub spec fn Power.joins_near_pairs<N: Owned, E: Owned>(
+  self,
+  original: Graph<N, E>,
+  hops: Int,
+) -> Bool {
+  @graph.is_simple()
+    and (every edge in @graph.edges {
+      edge.data.hops <= hops
+        and original.reaches(edge.from, edge.to, edge.data.hops)
+        and not original.reaches(edge.from, edge.to, edge.data.hops - 1)
+    })
+    and every from in 0..original.nodes.size {
+      every to in 0..original.nodes.size {
+        if is_possible(from, to, original.nodes.size, original.direction)
+            and original.reaches(from, to, hops) {
+          has_edge(@graph.edges, from, to)
+        }
+      }
+    }
 }
 
 spec fn are_routes(edges: [Edge<Route>], trees: [Branch], tips: [Size]) -> Bool {
@@ -247,18 +274,30 @@ fn Search.build(edit self) -> Power {
   claim every number, node in result.graph.nodes { node == number }
   claim are_routes(result.graph.edges, result.trees, result.tips)
   claim follows_neighbors(result.trees, old @neighbors)
+  claim are_near_pairs(result.graph.edges, old @neighbors, old @direction, old @max_hops)
+  claim has_near_pairs(
+    result.graph.edges,
+    old @neighbors.size,
+    old @neighbors,
+    old @direction,
+    old @max_hops,
+  )
 
   var graph = Graph<Size, Route>.new(@direction, List.filled_by(@neighbors.size, node => node))
   var trees = List<Branch>(), tips = List<Size>()
   for root in 0..@neighbors.size {
     invariant graph.edges.size == edges_before(root, @neighbors, @direction, @max_hops)
     invariant are_routes(graph.edges, trees, tips) and follows_neighbors(trees, @neighbors)
+    invariant are_near_pairs(graph.edges, @neighbors, @direction, @max_hops)
+    invariant has_near_pairs(graph.edges, root, @neighbors, @direction, @max_hops)
+    invariant every edge in graph.edges { edge.from < root }
 
     first = trees.size
     spec earlier = trees
     @grow(root, edit trees)
     proof forest_grows(earlier, trees, root, @neighbors, @max_hops)
     proof tree_counts_edges(trees, first, root, @neighbors, @direction, @max_hops)
+    proof tree_has_distances(trees, first, root, @neighbors, @max_hops)
     spec before = graph.edges.size
     for tip in first..trees.size {
       invariant graph.edges.size
@@ -267,6 +306,17 @@ fn Search.build(edit self) -> Power {
         )
 
       invariant are_routes(graph.edges, trees, tips)
+      invariant are_near_pairs(graph.edges, @neighbors, @direction, @max_hops)
+      invariant has_near_pairs(graph.edges, root, @neighbors, @direction, @max_hops)
+      invariant every at, edge in graph.edges {
+        edge.from < root or (edge.from == root and first <= tips[at] < tip)
+      }
+
+      invariant every at in first..tip {
+        if is_possible(root, trees[at].node, @neighbors.size, @direction) {
+          has_edge(graph.edges, root, trees[at].node)
+        }
+      }
 
       Branch { node, hops, .. } = trees[tip]
       if not @makes_edge(root, node) { continue }

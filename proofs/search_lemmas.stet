@@ -317,3 +317,78 @@ proof fn root_after_growing(earlier: [Branch], trees: [Branch], tip: Int) {
 
   if trees[tip].hops > 0 { root_after_growing(earlier, trees, trees[tip].parent) }
 }
+
+spec fn is_distance(neighbors: [List<Neighbor>], from: Int, to: Int, hops: Int) -> Bool {
+  is_near(neighbors, from, to, hops) and not is_near(neighbors, from, to, hops - 1)
+}
+
+// Each edge joins a pair that no other does, and has its distance.
+spec fn are_near_pairs(
+  edges: [Edge<Route>],
+  neighbors: [List<Neighbor>],
+  direction: Direction,
+  max_hops: Int,
+) -> Bool {
+  every at, edge in edges {
+    is_possible(edge.from, edge.to, neighbors.size, direction)
+      and edge.data.hops <= max_hops
+      and is_distance(neighbors, edge.from, edge.to, edge.data.hops)
+      and every earlier in 0..at {
+        edges[earlier].from != edge.from or edges[earlier].to != edge.to
+      }
+  }
+}
+
+// The nodes before `end` have all of their edges.
+spec fn has_near_pairs(
+  edges: [Edge<Route>],
+  end: Int,
+  neighbors: [List<Neighbor>],
+  direction: Direction,
+  max_hops: Int,
+) -> Bool {
+  every from in 0..end {
+    every to in 0..neighbors.size {
+      if is_possible(from, to, neighbors.size, direction)
+          and is_near(neighbors, from, to, max_hops) {
+        has_edge(edges, from, to)
+      }
+    }
+  }
+}
+
+proof fn tree_has_distances(
+  trees: [Branch],
+  first: Int,
+  root: Int,
+  neighbors: [List<Neighbor>],
+  max_hops: Int,
+) {
+  require is_tree(trees, first, root, neighbors, max_hops)
+  require is_explored(trees, first, trees.size, neighbors, max_hops)
+  claim every at in first..trees.size {
+    is_distance(neighbors, root, trees[at].node, trees[at].hops)
+  } by {
+    tree_has_near_nodes(trees, first, root, neighbors, max_hops, trees[at].node, trees[at].hops)
+    tree_has_near_nodes(trees, first, root, neighbors, max_hops, trees[at].node, trees[at].hops - 1)
+  }
+
+  claim every node in 0..neighbors.size {
+    has_branch(trees, first, node, max_hops) == is_near(neighbors, root, node, max_hops)
+  } by {
+    tree_has_near_nodes(trees, first, root, neighbors, max_hops, node, max_hops)
+  }
+}
+
+proof fn near_is_reached<N: Owned, E: Owned>(
+  original: Graph<N, E>,
+  neighbors: [List<Neighbor>],
+  max_hops: Int,
+) {
+  require original.has_neighbors(neighbors)
+  claim every from in 0..neighbors.size, to in 0..neighbors.size, hops in -1..=max_hops {
+    original.reaches(from, to, hops) == is_near(neighbors, from, to, hops)
+  } by {
+    same_reach(original, neighbors, from, to, hops)
+  }
+}
