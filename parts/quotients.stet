@@ -94,6 +94,18 @@ pub fn Quotient.dropped_edges(self) -> List<Size> { @plan.dropped_edges() }
 // Nodes that share a key needn't be connected, so there may be no such walk.
 pub fn Quotient.translate(self, walk: Walk, from: Size? = none, to: Size? = none) -> Walk
     fails NotAWalk | NoWayThrough {
+  claim (fails NotAWalk) == not @graph.has_walk(walk)
+  claim if succeeds {
+    every original: Original, policy: Policy {
+      if @comes_from(original, policy) {
+        original.has_walk(result)
+          and @goes_the_same_way(result, result.edges.size, walk, walk.edges.size)
+          and (from is none or from == result.nodes[0])
+          and (to is none or to == result.end())
+      }
+    }
+  }
+
   @graph.check_walk(walk)
 
   // This is a breadth-first search. A state is a position in the walk and a node of its group, and
@@ -104,13 +116,34 @@ pub fn Quotient.translate(self, walk: Walk, from: Size? = none, to: Size? = none
   var seen = Set.of(starts.map(node => (Size(0), node)))
   var parent: Size = 0
   while parent < tree.size {
+    invariant is_forest(tree) and positions.size == tree.size
+    invariant every branch in tree { branch.hops > 0 or from is none or from == branch.node }
+    invariant every original: Original, policy: Policy {
+      if @comes_from(original, policy) {
+        original.has_forest(tree) and @keeps_to(walk, tree, positions)
+      }
+    }
+
     Branch { node, hops, .. } = tree[parent]
     position = positions[parent]
     if position == walk.edges.size and (to is none or to == node) {
-      return walk_from_root(tree, parent)
+      path = walk_from_root(tree, parent)
+      proof path_keeps_to_walk(self, walk, tree, positions, parent, path, hops)
+      return path
     }
 
     for exit in @original_exits[node] {
+      invariant is_forest(tree) and positions.size == tree.size and parent < tree.size
+      invariant tree[parent].node == node
+        and tree[parent].hops == hops
+        and positions[parent] == position
+      invariant every branch in tree { branch.hops > 0 or from is none or from == branch.node }
+      invariant every original: Original, policy: Policy {
+        if @comes_from(original, policy) {
+          original.has_forest(tree) and @keeps_to(walk, tree, positions)
+        }
+      }
+
       next = @position_after(exit, walk, position) else continue
       if seen.has((next, exit.node)) { continue }
       seen.add((next, exit.node))
@@ -133,8 +166,29 @@ fn Quotient.position_after(self, exit: Neighbor, walk: Walk, position: Size) -> 
   if @plan.new_nodes[exit.node] == walk.nodes[position] { position } else { none }
 }
 
-// Each edge of the original is either dropped by the policy, or named by an edge between its
-// groups.
+// The path's first `length` edges get to this position in the walk. Each of them is either behind
+// the walk's next step, or stays inside a group.
+spec fn Quotient.goes_the_same_way(
+  self,
+  path: Walk,
+  length: Int,
+  walk: Walk,
+  position: Int,
+) -> Bool {
+  require @graph.has_walk(walk)
+  require 0 <= length <= path.edges.size and 0 <= position <= walk.edges.size
+  decreases length
+
+  if not @graph.nodes[walk.nodes[position]].members.has(path.nodes[length]) { return false }
+  if length == 0 { return position == 0 }
+  @goes_the_same_way(path, length - 1, walk, position)
+    or (position > 0
+      and @graph.edges[walk.edges[position - 1]].data.has(path.edges[length - 1])
+      and @goes_the_same_way(path, length - 1, walk, position - 1))
+}
+
+// Each node of the original is a member of one group. Each edge is either dropped by the policy, or
+// named by one edge, between the groups of its ends.
 pub spec fn Quotient.comes_from<K: Key + Copy + Owned, N: Owned, E: Owned>(
   self,
   original: Graph<N, E>,
@@ -144,6 +198,8 @@ pub spec fn Quotient.comes_from<K: Key + Copy + Owned, N: Owned, E: Owned>(
     and @plan.new_edges.size == original.edges.size
     and @graph.edges.size == @plan.ends.size
     and are_placed(original, @plan.new_nodes, @plan.new_edges, @plan.ends, policy)
+    and lists_members(@graph.nodes, @plan.new_nodes)
+    and original.has_exits(@original_exits)
     and lists_sources(@graph.edges, @plan.new_edges)
     and every at, edge in @graph.edges { (edge.from, edge.to) == @plan.ends[at] }
 }

@@ -88,11 +88,7 @@ pub fn Graph.walk_through(self, nodes: [Size]) -> Walk fails NotAWalk {
 data Branch { node: Size, hops: Size, edge: Size = 0, parent: Size = 0 }
 
 fn walk_from_root(tree: [Branch], tip: Size) -> Walk {
-  claim if is_forest(tree) and tip < tree.size {
-    result.edges.size == tree[tip].hops
-      and (every at, node in result.nodes { node == tree[ancestor(tree, tip, at)].node })
-      and every at, edge in result.edges { edge == tree[ancestor(tree, tip, at + 1)].edge }
-  }
+  claim if is_forest(tree) and tip < tree.size { is_path_to(tree, tip, result) }
 
   var branch = tree[tip], backward = Walk.at(branch.node)
   spec hops = branch.hops
@@ -127,6 +123,14 @@ spec fn Graph.has_forest(self, trees: [Branch]) -> Bool {
           and @edges[branch.edge].leads(trees[branch.parent].node, branch.node, @direction)
       }
   }
+}
+
+spec fn is_path_to(tree: [Branch], tip: Int, path: Walk) -> Bool {
+  require is_forest(tree) and 0 <= tip < tree.size
+
+  path.edges.size == tree[tip].hops
+    and (every at, node in path.nodes { node == tree[ancestor(tree, tip, at)].node })
+    and every at, edge in path.edges { edge == tree[ancestor(tree, tip, at + 1)].edge }
 }
 
 // The branch on the way to `tip` that's this many hops from the root.

@@ -41,3 +41,44 @@ proof fn keyed_union_obeys<K: Key + Copy + Owned>(united: KeyedUnion<K>, policy:
     }
   }
 }
+
+// Each branch is in the group at its position, which it shares with its parent unless its edge is
+// behind the walk's step.
+spec fn Quotient.keeps_to(self, walk: Walk, tree: [Branch], positions: [Size]) -> Bool {
+  @graph.has_walk(walk)
+    and is_forest(tree)
+    and positions.size == tree.size
+    and every at, branch in tree {
+      position = positions[at]
+      position <= walk.edges.size
+        and @graph.nodes[walk.nodes[position]].members.has(branch.node)
+        and if branch.hops == 0 {
+          position == 0
+        } else {
+          position == positions[branch.parent]
+            or (position == positions[branch.parent] + 1
+              and @graph.edges[walk.edges[position - 1]].data.has(branch.edge))
+        }
+    }
+}
+
+proof fn path_keeps_to_walk<K: Key + Copy + Owned>(
+  merged: Quotient<K>,
+  walk: Walk,
+  tree: [Branch],
+  positions: [Size],
+  tip: Int,
+  path: Walk,
+  length: Int,
+) {
+  require is_forest(tree) and 0 <= tip < tree.size and is_path_to(tree, tip, path)
+  require 0 <= length <= path.edges.size
+  decreases length
+  claim if merged.keeps_to(walk, tree, positions) {
+    merged.goes_the_same_way(path, length, walk, positions[ancestor(tree, tip, length)])
+  }
+
+  if length > 0 {
+    path_keeps_to_walk(merged, walk, tree, positions, tip, path, length - 1)
+  }
+}
