@@ -109,15 +109,40 @@ pub fn KeyedUnion.dropped_edges(self) -> List<Source> {
 // Splits a walk into legs, each of which starts at a node with the key that the last one ended at.
 // Of merged edges, a step takes the first that carries on its leg, or else the first of all.
 pub fn KeyedUnion.translate(self, walk: Walk) -> List<Leg> fails NotAWalk {
+  claim succeeds == @graph.has_walk(walk)
+  claim if succeeds {
+    result.size > 0 and every a: Original, b: Original, policy: Policy {
+      if @comes_from(a, b, policy) {
+        are_real_legs(result, a, b) and @goes_the_same_way(result, walk, walk.edges.size)
+      }
+    }
+  }
+
   @graph.check_walk(walk)
   if walk.edges.is_empty() { return [Leg.at(@graph.nodes[walk.nodes[0]].members[0])] }
 
   var legs = List<Leg>()
   for at, edge in walk.edges {
+    invariant at == 0 or legs.size > 0
+    invariant every a: Original, b: Original, policy: Policy {
+      if @comes_from(a, b, policy) {
+        are_real_legs(legs, a, b) and @goes_the_same_way(legs, walk, at)
+      }
+    }
+
     choices = @graph.edges[edge].data.flat_map(source => @crossings(source, walk.nodes[at]))
     onward = choices.find_where(choice => legs.last() is some(leg) and leg.end() == choice.start)
     if onward is none { legs.push(Leg.at(choices[0].start)) }
     chosen = choices[onward else 0]
+    proof crossing_takes_step(self, chosen, walk, at)
+    prove legs[legs.size - 1].side == chosen.start.side
+      and legs[legs.size - 1].walk.end() == chosen.start.number
+    prove every a: Original, b: Original, policy: Policy {
+      if @comes_from(a, b, policy) {
+        @is_crossing(chosen, walk.nodes[at], a, b) and are_real_legs(legs, a, b)
+      }
+    }
+
     legs[legs.size - 1].walk.step(chosen.edge, chosen.to)
   }
 
@@ -129,6 +154,17 @@ data Crossing { start: Source, edge: Size, to: Size }
 
 // The ways to follow an original's edge from a node in this group.
 fn KeyedUnion.crossings(self, source: Source, group: Size) -> List<Crossing> {
+  claim every a: Original, b: Original, policy: Policy {
+    if @comes_from(a, b, policy)
+        and source.number < (if source.side is :left { a } else { b }).edges.size {
+      every crossing in result {
+        crossing.start.side == source.side
+          and crossing.edge == source.number
+          and @is_crossing(crossing, group, a, b)
+      }
+    }
+  }
+
   edge = @apart.graph.edges[@apart.edge_of(source)]
   var ways: List<(Size, Size)> = [(edge.from, edge.to)]
   if edge.is_two_way(@graph.direction) { ways.push((edge.to, edge.from)) }
@@ -143,6 +179,45 @@ fn KeyedUnion.crossings(self, source: Source, group: Size) -> List<Crossing> {
 fn Leg.at(node: Source) -> Leg { Leg { side: node.side, walk: Walk.at(node.number) } }
 
 fn Leg.end(self) -> Source { Source { side: @side, number: @walk.end() } }
+
+// The crossing follows a real edge, from a member of the group.
+spec fn KeyedUnion.is_crossing(
+  self,
+  crossing: Crossing,
+  group: Size,
+  left: Original,
+  right: Original,
+) -> Bool {
+  original = if crossing.start.side is :left { left } else { right }
+  group < @graph.nodes.size
+    and @graph.nodes[group].members.has(crossing.start)
+    and crossing.edge < original.edges.size
+    and original.edges[crossing.edge].leads(crossing.start.number, crossing.to, original.direction)
+}
+
+spec fn are_real_legs(legs: [Leg], left: Original, right: Original) -> Bool {
+  every leg in legs {
+    if leg.side is :left { left.has_walk(leg.walk) } else { right.has_walk(leg.walk) }
+  }
+}
+
+// End to end, the legs take an edge behind each of the walk's first `count` steps, and no others.
+spec fn KeyedUnion.goes_the_same_way(self, legs: [Leg], walk: Walk, count: Int) -> Bool {
+  require @graph.has_walk(walk)
+  decreases legs.size
+
+  last = legs.last() else return count == 0
+  first = count - last.walk.edges.size
+  0 <= first
+    and count <= walk.edges.size
+    and @goes_the_same_way(legs[..legs.size - 1], walk, first)
+    and (every at, number in last.walk.nodes {
+      @graph.nodes[walk.nodes[first + at]].members.has(Source { side: last.side, number })
+    })
+    and every at, number in last.walk.edges {
+      @graph.edges[walk.edges[first + at]].data.has(Source { side: last.side, number })
+    }
+}
 
 // Each node of both originals is a member of one group. Each edge is either dropped by the policy,
 // or named by one edge, between the groups of its ends. Nothing else is named, and nothing twice.
