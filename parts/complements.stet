@@ -31,6 +31,20 @@ pub fn complement<N: Owned, E: Owned>(original: Graph<N, E>, limit: Limit) -> Gr
     }
   }
 
+  // It has the original's nodes, and each gap once.
+  claim if succeeds {
+    result.direction == original.direction
+      and result.nodes.size == original.nodes.size
+      and (every number, node in result.nodes { node == number })
+      and result.is_simple()
+      and every from in 0..original.nodes.size, to in 0..original.nodes.size {
+        if is_possible(from, to, original.nodes.size, original.direction) {
+          has_edge(result.edges, from, to)
+            or any edge in original.edges { edge.leads(from, to, original.direction) }
+        }
+      }
+  }
+
   claim if fails { build_complement never called }
 
   partners = original.partners()
@@ -42,6 +56,11 @@ pub fn complement<N: Owned, E: Owned>(original: Graph<N, E>, limit: Limit) -> Gr
 fn Graph.partners(self) -> List<Set<Int>> {
   claim result.size == @nodes.size and are_possible(result, @direction)
   claim every edge in @edges { is_listed(edge.from, edge.to, result, @direction) }
+  claim every from, joined in result {
+    every to in joined {
+      any edge in @edges { edge.leads(from, to, @direction) }
+    }
+  }
 
   var partners = List.filled(@nodes.size, Set<Int>())
   for edge in @edges {
@@ -66,16 +85,21 @@ fn count_gaps(partners: [Set<Int>], direction: Direction) -> Counts {
 
 fn build_complement(partners: [Set<Int>], direction: Direction) -> Graph<Size, Gap> {
   proved require are_possible(partners, direction)
-  claim result.nodes.size == partners.size
+  claim result.direction == direction and result.nodes.size == partners.size
+  claim every number, node in result.nodes { node == number }
   claim result.edges.size == gaps_before(partners.size, partners, direction)
   claim are_gaps(result.edges, partners, direction)
+  claim has_gaps_before(result.edges, partners.size, 0, partners, direction)
 
   var edges = List<Edge<Gap>>()
   for from, joined in partners {
+    invariant has_gaps_before(edges, from, 0, partners, direction)
+
     first = direction.first_partner(from)
     spec before = edges.size
     for to in first..partners.size {
       invariant edges.size == before + to - first - Int(to > from) - count_below(joined.keys(), to)
+      invariant has_gaps_before(edges, from, to, partners, direction)
 
       if to != from and not joined.has(to) { edges.push(Edge { from, to, data: Gap { from, to } }) }
     }
@@ -111,6 +135,26 @@ spec fn are_gaps(edges: [Edge<Gap>], partners: [Set<Int>], direction: Direction)
       and not partners[edge.from].has(edge.to)
       and edge.data == Gap { from: edge.from, to: edge.to }
   }
+}
+
+// The edges are all different and come before this pair of nodes, and no gap before it is left out.
+spec fn has_gaps_before(
+  edges: [Edge<Gap>],
+  from: Int,
+  to: Int,
+  partners: [Set<Int>],
+  direction: Direction,
+) -> Bool {
+  (every at, edge in edges {
+    (edge.from < from or (edge.from == from and edge.to < to)) and every earlier in 0..at {
+      edges[earlier].from != edge.from or edges[earlier].to != edge.to
+    }
+  })
+    and every a in 0..partners.size, b in 0..partners.size {
+      if (a < from or (a == from and b < to)) and is_possible(a, b, partners.size, direction) {
+        partners[a].has(b) or has_edge(edges, a, b)
+      }
+    }
 }
 
 // The number of edges that the complement has from the nodes before this one.
