@@ -1,5 +1,5 @@
 // Runs each construction on a million edges or more, and checks its size against a known formula.
-import graphops { Counts, Graph, Limit, Walk, simple }
+import graphops { Counts, Graph, Limit, Move, Pair, Walk, simple }
 
 const side = 1000
 const limit = Limit { nodes: 10_000_000, edges: 10_000_000 }
@@ -22,6 +22,34 @@ fn check_length(construction: Str, edges: Int, walk: Walk) {
   if walk.edges.size != edges { fail WrongWalk { construction, edges: walk.edges.size } }
 }
 
+// A grid's union with itself is that grid, and its first row is a walk.
+fn check_keyed_union(grid: Graph<Pair, Move>) {
+  both = graphops.union_by_key(grid, grid, (_, pair) => pair, simple, limit)
+  check_size("union by key", side * side, 2 * side * (side - 1), both.graph.counts())
+  row = both.graph.walk_through(List.filled_by(side, node => node))
+  check_length("union by key", side - 1, both.translate(row)[0].walk)
+}
+
+// Each walk goes from one end of a long chain to the other.
+fn translate_long_walks() {
+  length = 200_000
+  long = chain(length + 1)
+
+  near = graphops.power(long, 2, limit)
+  strides = List.filled_by(length / 2 + 1, stride => Size(2 * stride))
+  check_length("power", length, near.translate(near.graph.walk_through(strides)))
+
+  lines = graphops.line_graph(long, limit)
+  check_length(
+    "line graph",
+    length,
+    lines.translate(lines.graph.walk_through(long.nodes[..length])),
+  )
+
+  both = graphops.union_by_key(long, long, (node, _) => node, simple, limit)
+  check_length("union by key", length, both.translate(both.graph.walk_through(long.nodes))[0].walk)
+}
+
 fn main() {
   row = chain(side)
   grid = graphops.product(row, row, :cartesian, limit).graph
@@ -32,12 +60,7 @@ fn main() {
   turns = 6 * (side - 2) * (side - 2) + 12 * (side - 2) + 4
   check_size("line graph", edges, turns, graphops.line_graph(grid, limit).graph.counts())
   check_size("union", 2 * nodes, 2 * edges, graphops.union(grid, grid, limit).graph.counts())
-  check_size(
-    "union by key",
-    nodes,
-    edges,
-    graphops.union_by_key(grid, grid, (_, pair) => pair, simple, limit).graph.counts(),
-  )
+  check_keyed_union(grid)
 
   near = edges + 2 * side * (side - 2) + 2 * (side - 1) * (side - 1)
   check_size("power", nodes, near, graphops.power(grid, 2, limit).graph.counts())
@@ -53,4 +76,5 @@ fn main() {
   check_size("quotient", side, side - 1, rows.graph.counts())
   corner_to_corner = rows.translate(rows.graph.walk_through(row.nodes), 0, nodes - 1)
   check_length("quotient", 2 * (side - 1), corner_to_corner)
+  translate_long_walks()
 }
