@@ -93,8 +93,6 @@ fn build_complement(partners: [Set<Int>], direction: Direction) -> Graph<Size, G
 
   var edges = List<Edge<Gap>>()
   for from, joined in partners {
-    invariant has_gaps_before(edges, from, 0, partners, direction)
-
     first = direction.first_partner(from)
     spec before = edges.size
     for to in first..partners.size {

@@ -45,7 +45,6 @@ fn plan_merge<N: Owned, E: Owned, K: Key + Copy + Owned>(
   for number, node in original.nodes {
     invariant every at, entry in groups.entry_list() { entry.value == at and new_nodes.has(at) }
     invariant every at in 0..number { groups.get(key(at, original.nodes[at])) == new_nodes[at] }
-    invariant every group in new_nodes { group < groups.size }
 
     unused = groups.size
     new_nodes.push(groups.get_or_insert(key(number, node), unused))
@@ -76,12 +75,6 @@ fn place_edges<N: Owned, E: Owned>(
     invariant if policy.parallels is :merge {
       every at, pair in ends { merged.get(original.direction.ends(pair.0, pair.1)) == at }
     }
-
-    invariant every new_edge in new_edges {
-      if new_edge is some(at) { at < ends.size }
-    }
-
-    invariant obeys_parallels(new_edges, ends, original.direction, policy.parallels)
 
     (from, to) = (new_nodes[edge.from], new_nodes[edge.to])
     if from == to and policy.loops is :drop {

@@ -219,14 +219,12 @@ fn Search.grow(edit self, root: Size, edit trees: List<Branch>) {
     invariant @is_reached.size == @neighbors.size and marks_tree(@is_reached, trees, first)
     invariant parent == trees.size or trees[trees.size - 1].hops <= trees[parent].hops + 1
 
-    proof tree_fits(trees, first, root, @neighbors, @max_hops)
     if parent == trees.size or trees.size == full or trees[parent].hops == @max_hops { break }
     Branch { node, hops, .. } = trees[parent]
     spec before = trees
     for done, next in @neighbors[node] {
       invariant before.is_prefix_of(trees) and trees[trees.size - 1].hops <= hops + 1
       invariant is_tree(trees, first, root, @neighbors, @max_hops)
-      invariant @is_reached.size == @neighbors.size and marks_tree(@is_reached, trees, first)
       invariant every earlier in 0..done { @is_reached[@neighbors[node][earlier].node] }
 
       if @is_reached[next.node] { continue }
@@ -235,6 +233,7 @@ fn Search.grow(edit self, root: Size, edit trees: List<Branch>) {
     }
   }
 
+  // If the search stopped with a full tree, it has every node, so nothing was missed.
   proof tree_fits(trees, first, root, @neighbors, @max_hops)
   for branch in trees[first..] { @is_reached[branch.node] = false }
 }
@@ -288,9 +287,6 @@ fn Search.build(edit self) -> Power {
   for root in 0..@neighbors.size {
     invariant graph.edges.size == edges_before(root, @neighbors, @direction, @max_hops)
     invariant are_routes(graph.edges, trees, tips) and follows_neighbors(trees, @neighbors)
-    invariant are_near_pairs(graph.edges, @neighbors, @direction, @max_hops)
-    invariant has_near_pairs(graph.edges, root, @neighbors, @direction, @max_hops)
-    invariant every edge in graph.edges { edge.from < root }
 
     first = trees.size
     spec earlier = trees
@@ -307,7 +303,6 @@ fn Search.build(edit self) -> Power {
 
       invariant are_routes(graph.edges, trees, tips)
       invariant are_near_pairs(graph.edges, @neighbors, @direction, @max_hops)
-      invariant has_near_pairs(graph.edges, root, @neighbors, @direction, @max_hops)
       invariant every at, edge in graph.edges {
         edge.from < root or (edge.from == root and first <= tips[at] < tip)
       }

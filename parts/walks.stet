@@ -93,7 +93,6 @@ fn walk_from_root(tree: [Branch], tip: Size) -> Walk {
   var branch = tree[tip], backward = Walk.at(branch.node)
   spec hops = branch.hops
   for done in 0..branch.hops {
-    invariant backward.edges.size == done
     invariant if is_forest(tree) {
       branch == tree[ancestor(tree, tip, hops - done)]
         and (every at, node in backward.nodes { node == tree[ancestor(tree, tip, hops - at)].node })

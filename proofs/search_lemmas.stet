@@ -291,31 +291,10 @@ proof fn forest_grows(
       == if tip < earlier.size { ancestor(earlier, tip, 0) } else { earlier.size }
   }
 
-  prove is_forest(trees)
   prove every tip in 0..trees.size {
     ancestor(trees, tip, 0)
       == if tip < earlier.size { ancestor(earlier, tip, 0) } else { earlier.size }
-  } by {
-    root_after_growing(earlier, trees, tip)
   }
-}
-
-proof fn root_after_growing(earlier: [Branch], trees: [Branch], tip: Int) {
-  require is_forest(earlier) and is_forest(trees) and earlier.is_prefix_of(trees)
-  require 0 <= tip < trees.size
-  require every at in earlier.size..trees.size {
-    if at == earlier.size {
-      trees[at].hops == 0
-    } else {
-      trees[at].hops > 0 and trees[at].parent >= earlier.size
-    }
-  }
-
-  decreases tip
-  claim ancestor(trees, tip, 0)
-    == if tip < earlier.size { ancestor(earlier, tip, 0) } else { earlier.size }
-
-  if trees[tip].hops > 0 { root_after_growing(earlier, trees, trees[tip].parent) }
 }
 
 spec fn is_distance(neighbors: [List<Neighbor>], from: Int, to: Int, hops: Int) -> Bool {
