@@ -1,6 +1,6 @@
 // A function that takes a closure is only proved for the closures that it's given. Here a node's
 // key is looked up by its number and its data, which covers every function of those two.
-import ./graphops { Graph, KeyedUnion, Limit, Policy, Quotient }
+import ./graphops { Graph, KeyedUnion, Leg, Limit, Policy, Quotient, Walk }
 
 pub type KeyTable = Map<(Size, Int), Int>
 
@@ -27,4 +27,35 @@ pub fn union_by_table(
     policy,
     limit,
   )
+}
+
+// A translation's claims are about any original that its graph comes from. These show that they do
+// apply to the graphs that a caller passed in.
+pub fn walk_behind_quotient(
+  graph: Graph<Int, Int>,
+  keys: KeyTable,
+  policy: Policy,
+  limit: Limit,
+  walk: Walk,
+) -> Walk {
+  claim if succeeds { graph.has_walk(result) }
+
+  quotient_by_table(graph, keys, policy, limit).translate(walk)
+}
+
+pub fn legs_behind_union(
+  left: Graph<Int, Int>,
+  right: Graph<Int, Int>,
+  keys: KeyTable,
+  policy: Policy,
+  limit: Limit,
+  walk: Walk,
+) -> List<Leg> {
+  claim if succeeds {
+    every leg in result {
+      if leg.side is :left { left.has_walk(leg.walk) } else { right.has_walk(leg.walk) }
+    }
+  }
+
+  union_by_table(left, right, keys, policy, limit).translate(walk)
 }
