@@ -24,3 +24,5 @@
 - A step that stays put in one of a product's originals is left out of that original's walk.
 - If a walk in an undirected line graph turns onto an edge and off it at the same node, its translation goes along that edge and back.
 - A quotient's translation has the fewest edges, whatever their data says.
+- `NoWayThrough` names the furthest group in the walk that the original can get to.
+- In a union by key, a step takes the first merged edge that carries on its leg, or else the first of all.

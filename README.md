@@ -63,18 +63,36 @@ Each construction has a function that predicts its exact size, such as `product_
 `graphops.keep_all` and `graphops.simple` are the usual policies, and `dropped_edges()` lists what one dropped. For a different policy in another construction, call `simplify(graph, policy, limit)` before or after it. That's a quotient that merges no nodes.
 
 ## What's proved
-These hold for every call that returns. The proofs are checked with Ints as the data and the keys.
-- A refused construction never starts to build its result.
-- For all but powers, the predicted counts are exactly the result's, the result is within the limit, and nothing that fits is refused for its size.
-- In a product, a line graph or a disjoint union, every node names something real, and every edge joins what its origin says. A walk in one of these is always translated, to a real walk in the original. A product's walks also start and end at the right nodes.
-- A complement has no self-loop, and no edge that the original has.
-- In a quotient, each old edge is either a self-loop that the policy drops, or is named by exactly one new edge, which joins the groups that its ends were put in.
+These hold for every call that returns, so they don't rule out a panic or a call that never ends. The proofs are checked with Ints as the data and the keys, and for any `key` that depends only on a node's number and data.
+
+**Sizes**
+- No result is over the limit, and a refused construction never starts to build its result.
+- The predicted counts are exactly the result's, and a construction is refused for its size only if they're over the limit. `simplify` has no prediction, and is proved to refuse only with a size that's over your limit.
+
+**Origins**
+- A disjoint union names each node and edge of both originals once, and each edge joins what its origin does.
+- In a product or a line graph, every node names something real, and every edge joins what its origin says.
+- A complement and a power have the original's nodes, and no self-loops or parallel edges. A complement joins two nodes exactly when the original doesn't. A power joins them exactly when a walk of at most `hops` edges does, and its route is a real walk between them, and a shortest one.
+- A quotient, `simplify` and a union by key have one group for each key that occurs, whose members are exactly the nodes with that key. Each old edge is either a self-loop that the policy drops, or is named by exactly one new edge, which joins the groups of its ends. A new edge names at least one old edge: just one with `:keep`, and with `:merge` no two new edges are parallel.
+
+**Translations.** Each fails with `NotAWalk` exactly when the walk isn't in the derived graph, and only a quotient's can fail otherwise. What it returns is a real walk in the original, and goes the same way:
+
+| From | The walk that's returned |
+|-|-|
+| A disjoint union | Has the same nodes and edges |
+| A product | Starts and ends at the right nodes, and takes the edges that the moves follow, in order |
+| A line graph | Takes the edges that were visited and makes the same turns, in order. It has no other edge, except to come back along one for a second turn at the same node |
+| A power | Passes the same nodes in order, each a route's length after the last |
+| A quotient | Takes an edge behind each step in order, stays inside a group between them, and keeps to `from` and `to` |
+| A union by key | Is in legs that take an edge behind each step in order, from and to the right groups, and no other edge |
 
 ## What's only tested
-These are compared with plain definitions on generated graphs that are full of parallel edges and self-loops.
-- A power's predicted size, its limit and its routes.
-- That each construction has every node and edge of its definition, and has each once.
-- Grouping nodes by key, merging parallel edges, and the origins in a union by key.
-- Translating from a power, a quotient or a union by key, and that any translation follows the walk that it was given.
+Most of these are compared with plain definitions, on generated graphs that are full of parallel edges and self-loops.
+- That a product and a line graph have every node and edge of their definitions, each once, and no others.
+- That a quotient's translation finds a way whenever there is one, and by the fewest edges.
+- The sizes that `TooLarge` reports, including `simplify`'s, and the positions that `NotAWalk` and `NoWayThrough` report.
+- The order of merged nodes and edges, and which of several parallel edges a route or a leg takes.
+- `node_of`, `node_with`, `dropped_edges`, `walk_through`, `network`, and making a graph.
+- `Edge.leads`, which says what following an edge means, for both the code and the proofs.
 
-test/large.stet also runs each construction on millions of edges, where each takes under a second. Indexes and arithmetic that the compiler can't prove safe are checked at run time.
+test/large.stet also runs each construction on millions of edges, where each takes under a second, and translates some long walks. Indexes and arithmetic that the compiler can't prove safe are checked at run time.
