@@ -121,3 +121,12 @@ test "a union by key keeps to its limit and its direction" {
     roomy,
   ) fails MixedDirections {}
 }
+
+// This runs out of time if each step reads all of the edges that were merged.
+test "a long walk along heavily merged edges is translated" {
+  line = chain(:directed, 100_000)
+  both = union_by_key(line, line, (node, _) => node % 2, simple, roomy)
+  walk = both.graph.walk_through(line.nodes.map(node => Size(node % 2)))
+  expect both.translate(walk)
+    == [Leg { side: :left, walk: line.walk_through(line.nodes.map(node => Size(node))) }]
+}

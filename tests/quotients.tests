@@ -201,3 +201,22 @@ test "a simplified graph's walk always translates" (
   path = merged.translate(walk)
   expect is_walk(original, path) and path.nodes == walk.nodes
 }
+
+// This and the next test run out of time if a translation reads what it has no use for.
+test "a tour that keeps coming back to a hub is translated" {
+  leaves = 200_000
+  star = sample(:undirected, leaves + 1, List.filled_by(leaves, leaf => (0, leaf + 1)))
+  merged = simplify(star, simple, roomy)
+  stops = List.filled_by(2 * leaves, at => Size(if at % 2 == 0 { 0 } else { at / 2 + 1 }))
+  tour = star.walk_through(stops)
+  expect merged.translate(tour) == tour
+}
+
+test "a step is translated from each member of a large group" {
+  length = 400_000
+  merged = quotient(chain(:directed, length), (node, _) => node % 2, simple, roomy)
+  step = merged.graph.walk_through([0, 1])
+  for from in 0..length by 2 {
+    expect merged.translate(step, from).nodes == [from, from + 1]
+  }
+}
