@@ -6,6 +6,7 @@ pub type KeyedUnion<K: Key + Copy + Owned> {
   pub readonly graph: Graph<Group<K, Source>, List<Source>>,
   apart: Union,
   plan: MergePlan<K>,
+  exits: List<List<Neighbor>>,
 }
 
 // A stretch of a union's walk that lies in one original.
@@ -70,7 +71,8 @@ fn build_keyed_union<K: Key + Copy + Owned>(
     edges => edges.map(edge => apart.graph.edges[edge].data),
   )
 
-  KeyedUnion { graph, apart, plan }
+  exits = plan.sorted_exits(apart.graph)
+  KeyedUnion { graph, apart, plan, exits }
 }
 
 fn plan_union<N: Owned, E: Owned, F: Owned, K: Key + Copy + Owned>(
@@ -130,7 +132,7 @@ pub fn KeyedUnion.translate(self, walk: Walk) -> List<Leg> fails NotAWalk {
       }
     }
 
-    choices = @graph.edges[edge].data.flat_map(source => @crossings(source, walk.nodes[at]))
+    choices = @crossings(@source_for(edge, legs), walk.nodes[at])
     onward = choices.find_where(choice => legs.last() is some(leg) and leg.end() == choice.start)
     if onward is none { legs.push(Leg.at(choices[0].start)) }
     chosen = choices[onward else 0]
@@ -147,6 +149,17 @@ pub fn KeyedUnion.translate(self, walk: Walk) -> List<Leg> fails NotAWalk {
   }
 
   legs
+}
+
+// Of the edges that became this one, the first that carries on the last leg, or else the first.
+fn KeyedUnion.source_for(self, edge: Size, legs: [Leg]) -> Source {
+  if legs.last() is some(leg)
+      and @plan.skip_to(edge, @exits[@apart.place_of(leg.end())]).first() is some(exit)
+      and @plan.new_edges[exit.edge] == edge {
+    return @apart.graph.edges[exit.edge].data
+  }
+
+  @graph.edges[edge].data[0]
 }
 
 // One way to follow an edge of an original.

@@ -105,6 +105,27 @@ fn MergePlan.dropped_edges(self) -> List<Size> {
   dropped
 }
 
+// For each node, the edges that leave it, in order of the new edges that they became, and then in
+// their own order.
+fn MergePlan.sorted_exits<K: Key + Copy + Owned, N: Owned, E: Owned>(
+  self,
+  original: Graph<N, E>,
+) -> List<List<Neighbor>> {
+  claim original.has_exits(result)
+
+  var lists = original.exits()
+  for edit list in lists { list.sort_by(exit => @rank(exit)) }
+  lists
+}
+
+// The new edge that an exit became. Those that were dropped come first.
+fn MergePlan.rank(self, exit: Neighbor) -> Int { @new_edges[exit.edge] else -1 }
+
+// A node's sorted exits, from the first that became this edge, if any did.
+fn MergePlan.skip_to(self, new_edge: Size, exits: [Neighbor]) -> [Neighbor] {
+  exits[exits.partition_point(exit => @rank(exit) < new_edge)..]
+}
+
 fn MergePlan.build(self) -> Graph<Group<K, Size>, List<Size>> {
   claim result.counts() == @counts() and result.direction == @direction
   claim every at, edge in result.edges { (edge.from, edge.to) == @ends[at] }

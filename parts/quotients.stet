@@ -6,7 +6,9 @@ part of graphops
 pub type Quotient<K: Key + Copy + Owned> {
   pub readonly graph: Graph<Group<K, Size>, List<Size>>,
   plan: MergePlan<K>,
-  original_exits: List<List<Neighbor>>,
+  // For each of the original's nodes, the ways to take a step, and to move inside its group.
+  step_exits: List<List<Neighbor>>,
+  inner_exits: List<List<Neighbor>>,
 }
 
 // The original can't follow a quotient's walk across the group at this position in its nodes.
@@ -54,7 +56,40 @@ pub fn quotient<N: Owned, E: Owned, K: Key + Copy + Owned>(
   limit.check(plan.counts())
   graph = plan.build()
   proof quotient_obeys(original, plan, graph, policy)
-  Quotient { graph, plan, original_exits: original.exits() }
+  step_exits = plan.step_exits(original)
+  inner_exits = plan.inner_exits(original)
+  Quotient { graph, plan, step_exits, inner_exits }
+}
+
+// As `sorted_exits`, but with just the first of the edges that take the same step to the same node.
+fn MergePlan.step_exits<K: Key + Copy + Owned, N: Owned, E: Owned>(
+  self,
+  original: Graph<N, E>,
+) -> List<List<Neighbor>> {
+  claim original.has_exits(result)
+
+  var lists = original.exits()
+  for edit list in lists {
+    list.sort_by(exit => (@rank(exit), exit.node))
+    list.dedup_by(exit => (@rank(exit), exit.node))
+  }
+
+  lists
+}
+
+// For each node, its neighbors in its own group.
+fn MergePlan.inner_exits<K: Key + Copy + Owned, N: Owned, E: Owned>(
+  self,
+  original: Graph<N, E>,
+) -> List<List<Neighbor>> {
+  claim original.has_exits(result) and stay_in_groups(result, @new_nodes)
+
+  var lists = original.neighbors()
+  for node, edit list in lists {
+    list.retain(exit => @new_nodes[exit.node] == @new_nodes[node])
+  }
+
+  lists
 }
 
 // Applies a policy to a graph's own self-loops and parallel edges. The nodes keep their numbers.
@@ -110,7 +145,7 @@ pub fn Quotient.translate(self, walk: Walk, from: Size? = none, to: Size? = none
 
   // This is a breadth-first search. A state is a position in the walk and a node of its group, and
   // `positions` has the position for each branch of the tree.
-  starts = @graph.nodes[walk.nodes[0]].members.filter(node => from is none or from == node)
+  starts = @starts_in(walk.nodes[0], from)
   var tree = starts.map(node => Branch { node, hops: 0 })
   var positions = List.filled(starts.size, Size(0))
   var seen = Set.of(starts.map(node => (Size(0), node)))
@@ -132,7 +167,7 @@ pub fn Quotient.translate(self, walk: Walk, from: Size? = none, to: Size? = none
       return path
     }
 
-    for exit in @original_exits[node] {
+    for (exit, next) in @ways_on(node, walk, position) {
       invariant is_forest(tree) and positions.size == tree.size and parent < tree.size
       invariant tree[parent].node == node
         and tree[parent].hops == hops
@@ -144,7 +179,6 @@ pub fn Quotient.translate(self, walk: Walk, from: Size? = none, to: Size? = none
         }
       }
 
-      next = @position_after(exit, walk, position) else continue
       if seen.has((next, exit.node)) { continue }
       seen.add((next, exit.node))
       tree.push(Branch { node: exit.node, hops: hops + 1, edge: exit.edge, parent })
@@ -157,13 +191,39 @@ pub fn Quotient.translate(self, walk: Walk, from: Size? = none, to: Size? = none
   fail NoWayThrough { position: positions.max() else 0 }
 }
 
-// An edge of the original either takes the walk's next step, or stays in the group, or is no use.
-fn Quotient.position_after(self, exit: Neighbor, walk: Walk, position: Size) -> Size? {
-  if walk.edges.get(position) is some(step) and @plan.new_edges[exit.edge] == step {
-    return position + 1
+// The members of a group that a translation may start at.
+fn Quotient.starts_in(self, group: Size, from: Size?) -> List<Size> {
+  node = from else return @graph.nodes[group].members
+  if @plan.new_nodes.get(node) == group { [node] } else { [] }
+}
+
+// The exits that take the walk's next step or stay in the group, each with the position after it.
+fn Quotient.ways_on(self, node: Size, walk: Walk, position: Size) -> List<(Neighbor, Size)> {
+  claim every (exit, next) in result {
+    (next == position and @inner_exits[node].has(exit))
+      or (next == position + 1
+        and position < walk.edges.size
+        and @step_exits[node].has(exit)
+        and exit.edge < @plan.new_edges.size
+        and @plan.new_edges[exit.edge] == walk.edges[position])
   }
 
-  if @plan.new_nodes[exit.node] == walk.nodes[position] { position } else { none }
+  var ways = List<(Neighbor, Size)>()
+  if walk.edges.get(position) is some(step) {
+    for exit in @plan.skip_to(step, @step_exits[node]) {
+      if @plan.new_edges[exit.edge] != step { break }
+      ways.push((exit, position + 1))
+    }
+  }
+
+  for exit in @inner_exits[node] { ways.push((exit, position)) }
+  ways
+}
+
+spec fn stay_in_groups(lists: [List<Neighbor>], new_nodes: [Size]) -> Bool {
+  every node, list in lists {
+    every exit in list { new_nodes.get(exit.node) == new_nodes.get(node) }
+  }
 }
 
 // The path's first `length` edges get to this position in the walk. Each of them is either behind
@@ -199,7 +259,9 @@ pub spec fn Quotient.comes_from<K: Key + Copy + Owned, N: Owned, E: Owned>(
     and @graph.edges.size == @plan.ends.size
     and are_placed(original, @plan.new_nodes, @plan.new_edges, @plan.ends, policy)
     and lists_members(@graph.nodes, @plan.new_nodes)
-    and original.has_exits(@original_exits)
+    and original.has_exits(@step_exits)
+    and original.has_exits(@inner_exits)
+    and stay_in_groups(@inner_exits, @plan.new_nodes)
     and lists_sources(@graph.edges, @plan.new_edges)
     and every at, edge in @graph.edges { (edge.from, edge.to) == @plan.ends[at] }
 }

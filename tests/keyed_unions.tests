@@ -2,7 +2,9 @@ import graphops {
   Counts, Direction, Graph, Leg, Limit, MixedDirections, NoSuchNode, Policy, Side, Source, TooLarge,
   Walk, keep_all, simple, union_by_key, union_by_key_size,
 }
-import ./samples { Sketch, bundles_by_definition, chain, ends_of, is_walk, roomy, sample, wander }
+import ./samples {
+  Sketch, arcs_of, bundles_by_definition, chain, ends_of, is_walk, roomy, sample, wander,
+}
 
 test "two networks are joined at the stops that they share" {
   bus = Graph<Text, Int>.of(:undirected, ["Mill", "Square", "Park"], [(0, 1, 5), (1, 2, 5)])
@@ -76,6 +78,36 @@ test "a step takes the first merged edge that carries on its leg, or else the fi
   ]
 
   expect both.translate(Walk.at(1)) == [Leg { side: :left, walk: Walk.at(1) }]
+}
+
+test "each step takes the first merged edge that it should" (
+  a: Sketch,
+  b: Sketch,
+  direction: Direction,
+  policy: Policy,
+  choices: List<u8>,
+) {
+  left = a.graph(direction)
+  right = b.graph(direction)
+  both = union_by_key(left, right, (node, _) => node % 2, policy, roomy)
+  walk = wander(both.graph, choices) else return
+  var done = 0, last: Source? = none
+  for leg in both.translate(walk) {
+    for at, number in leg.walk.edges {
+      merged = both.graph.edges[walk.edges[done]].data
+      onward = merged.find_where(source => {
+        arcs = arcs_of(if source.side is :left { left } else { right })
+        arcs.any(((from, _, edge)) => {
+          edge == source.number and last == Source { side: source.side, number: from }
+        })
+      })
+
+      expect Source { side: leg.side, number } == merged[onward else 0]
+      expect (at == 0) == (onward is none)
+      last = Source { side: leg.side, number: leg.walk.nodes[at + 1] }
+      done += 1
+    }
+  }
 }
 
 test "a union by key accounts for every edge, and its walks are real legs" (

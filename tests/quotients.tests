@@ -177,6 +177,7 @@ test "a walk that only the merging made possible is refused" {
   )
   expect merged.translate(merged.graph.walk_through([0, 1, 2])) fails NoWayThrough { position: 1 }
   expect merged.translate(Walk.at(0), from: 3) fails NoWayThrough { position: 0 }
+  expect merged.translate(Walk.at(0), from: 4) fails NoWayThrough { position: 0 }
   expect merged.translate(Walk.at(3)) fails NotAWalk { position: 0 }
 }
 
