@@ -74,3 +74,14 @@ test "a power is refused without counting all of it" {
     ..,
   }
 }
+
+// This runs out of time if each search reads all of the edges.
+test "a dense graph with one node apart has a power" {
+  size = 2000
+  var graph = sample(:undirected, size + 1, [])
+  for to in 0..size {
+    for from in 0..to { _ = graph.add_edge(from, to, 0) }
+  }
+
+  expect power_size(graph, 2) == graph.counts()
+}
