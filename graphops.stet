@@ -6,6 +6,7 @@
 
 pub module
 
+import bitset { BitSet }
 import graph as algorithms
 
 part parts/graphs

@@ -51,9 +51,9 @@ fn Graph.exits(self) -> List<List<Neighbor>> {
   lists
 }
 
-// For each node, the other nodes that it leads to, each once and with the first edge that does.
+// For each node, the other nodes that it leads to, in order and with the first edge that does.
 fn Graph.neighbors(self) -> List<List<Neighbor>> {
-  claim @has_neighbors(result)
+  claim @has_neighbors(result) and every list in result { is_by_node(list) }
 
   var lists = @exits()
   for node, edit list in lists { keep_first_to_each(edit list, node) }
@@ -63,6 +63,7 @@ fn Graph.neighbors(self) -> List<List<Neighbor>> {
 fn keep_first_to_each(edit exits: List<Neighbor>, from: Size) {
   claim every exit in exits { (old exits).has(exit) }
   claim every exit in old exits { exit.node == from or leads_to(exits, exit.node) }
+  claim is_by_node(exits)
 
   exits.retain(neighbor => neighbor.node != from)
   exits.sort_by(neighbor => neighbor.node)
@@ -90,6 +91,12 @@ spec fn lists_edge(lists: [List<Neighbor>], from: Size, to: Size, direction: Dir
     and if from != to {
       leads_to(lists[from], to) and (direction is :directed or leads_to(lists[to], from))
     }
+}
+
+spec fn is_by_node(exits: [Neighbor]) -> Bool {
+  every at, exit in exits {
+    every earlier in 0..at { exits[earlier].node <= exit.node }
+  }
 }
 
 spec fn leads_to(exits: [Neighbor], node: Int) -> Bool {

@@ -30,7 +30,10 @@ pub fn power<N: Owned, E: Owned>(original: Graph<N, E>, hops: Size, limit: Limit
     fails TooLarge {
   claim succeeds
     == (original.nodes.size <= limit.nodes and original.near_pairs(hops) <= limit.edges)
-  claim if succeeds { result.graph.counts() == power_size(original, hops) }
+  claim if power_size(original, hops) returns size {
+    if succeeds { result.graph.counts() == size }
+  }
+
   claim if succeeds {
     result.graph.is_within(limit) and result.comes_from(original)
   }
@@ -175,25 +178,65 @@ spec fn Graph.near_pairs_from(self, from: Int, hops: Int) -> Int {
     .count(to => is_possible(from, to, @nodes.size, @direction) and @reaches(from, to, hops))
 }
 
-// A breadth-first search that can be run from one node after another. Between runs, no node is
-// marked in `is_reached`.
+// A breadth-first search that can be run from one node after another. Between runs, `reached` is
+// empty.
 type Search {
   direction: Direction,
   max_hops: Size,
   neighbors: List<List<Neighbor>>,
-  is_reached: List<Bool>,
+  // A hub also has its neighbors as bits, so that those already reached are skipped 64 at a time.
+  hubs: List<BitSet?>,
+  reached: BitSet,
 }
-  claim @is_reached.size == @neighbors.size and every mark in @is_reached { not mark }
+  claim every node: Int { not @reached.has(node) }
+  claim @hubs.size == @neighbors.size
+    and every node, hub in @hubs { is_hub_for(hub, @neighbors[node]) }
   claim every list in @neighbors {
     every next in list { next.node < @neighbors.size }
   }
 
 fn Search.of<N: Owned, E: Owned>(graph: Graph<N, E>, max_hops: Size) -> Search {
-  Search {
-    direction: graph.direction,
-    max_hops,
-    neighbors: graph.neighbors(),
-    is_reached: List.filled(graph.nodes.size, false),
+  neighbors = graph.neighbors()
+  hubs = neighbors.map(list => hub_for(list, graph.nodes.size))
+  Search { direction: graph.direction, max_hops, neighbors, hubs, reached: BitSet.new() }
+}
+
+// A short list is quicker to read than a set. A hub's set takes less memory than its list.
+fn hub_for(neighbors: [Neighbor], node_count: Size) -> BitSet? {
+  claim if is_by_node(neighbors) { is_hub_for(result, neighbors) }
+
+  if neighbors.size < 16 + node_count / 64 { return none }
+  BitSet.of(neighbors.map(next => next.node))
+}
+
+// A hub's neighbors that haven't been reached, in order.
+fn unreached(neighbors: [Neighbor], hub: BitSet, reached: BitSet) -> List<Neighbor> {
+  proved require is_hub_for(hub, neighbors)
+  claim every next in result { neighbors.has(next) }
+  claim every next in neighbors { reached.has(next.node) or leads_to(result, next.node) }
+
+  if reached.has_all(hub) { return [] }
+  var left = copy hub
+  left.remove_all(reached)
+  left.list().map(node => find_neighbor(neighbors, node))
+}
+
+// Whether so few of a hub's neighbors are new that looking each up is quicker than reading them
+// all.
+fn is_mostly_reached(neighbors: [Neighbor], hub: BitSet, reached: BitSet) -> Bool {
+  neighbors.size - hub.count_shared(reached) <= neighbors.size / 16
+}
+
+fn find_neighbor(neighbors: [Neighbor], node: Size) -> Neighbor {
+  proved require is_by_node(neighbors) and leads_to(neighbors, node)
+  claim neighbors.has(result) and result.node == node
+
+  neighbors[neighbors.partition_point(next => next.node < node)]
+}
+
+spec fn is_hub_for(hub: BitSet?, neighbors: [Neighbor]) -> Bool {
+  if hub is some(set) {
+    is_by_node(neighbors) and every node: Int { set.has(node) == leads_to(neighbors, node) }
   }
 }
 
@@ -207,7 +250,7 @@ fn Search.grow(edit self, root: Size, edit trees: List<Branch>) {
 
   first = trees.size
   trees.push(Branch { node: root, hops: 0 })
-  @is_reached[root] = true
+  @reached.add(root)
 
   // The tree is its own queue. In a dense graph it soon has every node, and the rest can be
   // skipped.
@@ -216,26 +259,35 @@ fn Search.grow(edit self, root: Size, edit trees: List<Branch>) {
     invariant (old trees).is_prefix_of(trees) and parent <= trees.size
     invariant is_tree(trees, first, root, @neighbors, @max_hops)
     invariant is_explored(trees, first, parent, @neighbors, @max_hops)
-    invariant @is_reached.size == @neighbors.size and marks_tree(@is_reached, trees, first)
+    invariant marks_tree(@reached, trees, first)
     invariant parent == trees.size or trees[trees.size - 1].hops <= trees[parent].hops + 1
 
     if parent == trees.size or trees.size == full or trees[parent].hops == @max_hops { break }
     Branch { node, hops, .. } = trees[parent]
     spec before = trees
-    for done, next in @neighbors[node] {
+    onward = if @hubs[node] is some(hub) and is_mostly_reached(@neighbors[node], hub, @reached) {
+      unreached(@neighbors[node], hub, @reached)[..]
+    } else {
+      @neighbors[node][..]
+    }
+
+    for done, next in onward {
       invariant before.is_prefix_of(trees) and trees[trees.size - 1].hops <= hops + 1
       invariant is_tree(trees, first, root, @neighbors, @max_hops)
-      invariant every earlier in 0..done { @is_reached[@neighbors[node][earlier].node] }
+      invariant every earlier in 0..done { @reached.has(onward[earlier].node) }
 
-      if @is_reached[next.node] { continue }
-      @is_reached[next.node] = true
+      if not @reached.add(next.node) { continue }
       trees.push(Branch { node: next.node, hops: hops + 1, edge: next.edge, parent })
     }
   }
 
   // If the search stopped with a full tree, it has every node, so nothing was missed.
   proof tree_fits(trees, first, root, @neighbors, @max_hops)
-  for branch in trees[first..] { @is_reached[branch.node] = false }
+  for at in first..trees.size {
+    invariant marks_tree(@reached, trees, at)
+
+    @reached.remove(trees[at].node)
+  }
 }
 
 // An undirected pair is found from both ends, and gets its edge from the lower one.

@@ -64,9 +64,9 @@ spec fn has_branch(trees: [Branch], first: Int, node: Int, max_hops: Int) -> Boo
     and any at in first..trees.size { trees[at].node == node and trees[at].hops <= max_hops }
 }
 
-spec fn marks_tree(marks: [Bool], trees: [Branch], first: Size) -> Bool {
-  every node, mark in marks {
-    mark == any at in first..trees.size { trees[at].node == node }
+spec fn marks_tree(marks: BitSet, trees: [Branch], first: Size) -> Bool {
+  every node: Int {
+    marks.has(node) == any at in first..trees.size { trees[at].node == node }
   }
 }
 

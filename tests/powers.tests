@@ -1,4 +1,5 @@
 import graphops { Counts, Direction, Limit, NotAWalk, TooLarge, Walk, power, power_size }
+import random
 import ./samples { Hops, Sample, Sketch, arcs_of, chain, is_walk, roomy, sample, wander }
 
 fn distance(graph: Sample, from: Size, to: Size) -> Int? {
@@ -35,6 +36,39 @@ test "a power joins the nodes that are near enough, by a shortest walk" (
     expect is_walk(original, walk) and walk.nodes[0] == edge.from and walk.end() == edge.to
     expect walk.edges.size == edge.data.hops
     expect distance(original, edge.from, edge.to) == edge.data.hops
+  }
+}
+
+// The first few nodes have most of the edges, and many of those are parallel.
+fn graph_with_hubs(direction: Direction, seed: u64) -> Sample {
+  var rng = random.new(seed), edges = List<(Int, Int)>()
+  for number in 0..300 {
+    edges.push((rng.below(if number % 4 == 0 { 70 } else { 5 }), rng.below(70)))
+  }
+
+  sample(direction, 70, edges)
+}
+
+test "routes through hubs are shortest, and take the first of parallel edges" (
+  direction: Direction,
+  seed: u64,
+  hops: Hops,
+) {
+  original = graph_with_hubs(direction, seed)
+  near = power(original, hops, roomy)
+  network = original.network() else panic("it's small")
+  var expected = Set<(Size, Size, Int)>()
+  for from in 0..original.nodes.size {
+    paths = network.shortest_paths([from], List.filled(original.edges.size, u32(1)))
+    for to in (if direction is :directed { 0 } else { from })..original.nodes.size {
+      if paths.cost(to) is some(far) and 1 <= far <= hops { expected.add((from, to, far)) }
+    }
+  }
+
+  expect Set.of(near.graph.edges.map(edge => (edge.from, edge.to, Int(edge.data.hops)))) == expected
+  for edge in near.graph.edges {
+    route = near.walk_of(edge.data.edge)
+    expect route == original.walk_through(route.nodes)
   }
 }
 
