@@ -19,6 +19,7 @@
 - A power of 0 hops has no edges.
 - Where parallel edges would do equally well, a power's route and `walk_through` take the one that was added first.
 - Merged nodes and edges are numbered in the order that they first appear, and the left graph comes before the right.
+- `dropped_edges()` lists edges in their originals' order, the left graph's first.
 - A union by key also merges nodes of the same graph that share a key.
 - A policy applies to every self-loop and parallel edge of the result, including those that the original already had. Directed edges that go opposite ways aren't parallel.
 - A step that stays put in one of a product's originals is left out of that original's walk.

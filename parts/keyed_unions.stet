@@ -103,7 +103,7 @@ pub fn KeyedUnion.node_of(self, side: Side, node: Int) -> Size fails NoSuchNode 
 // The union's node for a key, if any node had that key.
 pub fn KeyedUnion.node_with(self, key: K) -> Size? { @plan.groups.get(key) }
 
-// The originals' edges that the policy dropped.
+// The originals' edges that the policy dropped, in order, and the left one's first.
 pub fn KeyedUnion.dropped_edges(self) -> List<Source> {
   @plan.dropped_edges().map(edge => @apart.graph.edges[edge].data)
 }

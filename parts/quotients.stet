@@ -119,7 +119,7 @@ pub fn Quotient.node_of(self, node: Int) -> Size fails NoSuchNode {
 // The quotient's node for a key, if any node had that key.
 pub fn Quotient.node_with(self, key: K) -> Size? { @plan.groups.get(key) }
 
-// The original's edges that the policy dropped.
+// The original's edges that the policy dropped, in order.
 pub fn Quotient.dropped_edges(self) -> List<Size> { @plan.dropped_edges() }
 
 // Returns a walk in the original that takes one of the edges behind each step, and between those

@@ -66,6 +66,8 @@ test "a union by key matches its definition" (
     == bundles.map(bundle => bundle.map(edge => edges[edge]))
   expect ends_of(both.graph).map(((from, to)) => (keys[from], keys[to]))
     == bundles.map(bundle => ends[bundle[0]])
+  kept = both.graph.edges.flat_map(edge => edge.data)
+  expect both.dropped_edges() == edges.filter(edge => not kept.has(edge))
 }
 
 test "a step takes the first merged edge that carries on its leg, or else the first of all" {

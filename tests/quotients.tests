@@ -31,6 +31,7 @@ test "a quotient matches its definition and its prediction" (
   expect graph.direction == direction
   expect graph.edges.map(edge => edge.data) == bundles_by_definition(ends, direction, policy)
   expect ends_of(graph) == graph.edges.map(edge => ends[edge.data[0]])
+  expect merged.dropped_edges().is_sorted()
   accounted_for = graph.edges.flat_map(edge => edge.data) + merged.dropped_edges()
   expect accounted_for.sorted() == List.filled_by(original.edges.size, edge => edge)
 }
