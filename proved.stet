@@ -52,7 +52,7 @@ pub fn legs_behind_union(
   walk: Walk,
 ) -> List<Leg> {
   claim if succeeds {
-    every leg in result {
+    result.size > 0 and every leg in result {
       if leg.side is :left { left.has_walk(leg.walk) } else { right.has_walk(leg.walk) }
     }
   }
