@@ -4,6 +4,8 @@
 - **Who states the policy for parallel edges and self-loops?** Taken as both. The caller states one wherever merging nodes can create them. Every other construction has one fixed policy, which README.md states.
 - **Which products?** Taken as the Cartesian, tensor and strong products, the three whose paths translate to a path in each original. The lexicographic product's don't, and it's left out.
 - **Which union?** Both: one that keeps the two graphs apart, and one that merges nodes with the same key.
+- **Should a union by key's translation have the fewest legs?** Taken as no: it never looks ahead. With a bus from A to B and a tram from A by B to C, the walk A, B, C changes from the bus to the tram. It can also jump between two nodes of one graph that share a key, even if that graph has an unbroken path. Looking ahead would need a search like a quotient's.
+- **Should a quotient's translation have a limit of its own?** Taken as no. Finding the fewest edges takes time and memory for each member of each group in the walk, again at every visit. A limit would refuse some walks that do have a translation.
 
 ## Rules that must always hold
 1. Every node and edge of a derived graph names what produced it, and that really does produce it.
@@ -24,6 +26,6 @@
 - A policy applies to every self-loop and parallel edge of the result, including those that the original already had. Directed edges that go opposite ways aren't parallel.
 - A step that stays put in one of a product's originals is left out of that original's walk.
 - If a walk in an undirected line graph turns onto an edge and off it at the same node, its translation goes along that edge and back.
-- A quotient's translation has the fewest edges, whatever their data says.
-- `NoWayThrough` names the furthest group in the walk that the original can get to.
+- A quotient's translation has the fewest edges, whatever their data says. Which of several such walks it is isn't promised.
+- `NoWayThrough` names the furthest group in the walk that the original can get to. It's also the failure for a `from` or a `to` that isn't in the walk's first or last group, or isn't a node at all.
 - In a union by key, a step takes the first merged edge that carries on its leg, or else the first of all.

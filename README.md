@@ -49,7 +49,9 @@ demo/main.stet is a longer example.
 - Combining a directed graph with an undirected one fails with `MixedDirections`.
 
 ## Sizes and limits
-Each construction has a function that predicts its exact size, such as `product_size(left, right, kind)`. If that's over the `Limit` on nodes or on edges, the construction fails with `TooLarge`. A prediction or a refusal only takes memory in proportion to the originals. Its time is about in proportion too, except that a power has to search from every node.
+Each construction has a function that predicts its exact size, such as `product_size(left, right, kind)`. If that's over the `Limit` on nodes or on edges, the construction fails with `TooLarge`. A prediction or a refusal only takes memory in proportion to the originals. Its time is about in proportion too, except that a power has to search from every node. `power_size` visits each pair that it counts, while `power` stops counting once it's over the limit.
+
+A translation's time goes by the walk and its result, except that a quotient's searches a group each time that the walk comes to it, and the `Limit` doesn't cover that. A thousand steps between two groups of 50,000 nodes can take gigabytes.
 
 ## Parallel edges and self-loops
 | Construction | Parallel edges | Self-loops |
@@ -84,7 +86,7 @@ These hold for every call that returns, so they don't rule out a panic or a call
 | A line graph | Takes the edges that were visited and makes the same turns, in order. It has no other edge, except to come back along one for a second turn at the same node |
 | A power | Passes the same nodes in order, each a route's length after the last |
 | A quotient | Takes an edge behind each step in order, stays inside a group between them, and keeps to `from` and `to` |
-| A union by key | Is in legs that take an edge behind each step in order, from and to the right groups, and no other edge |
+| A union by key | Is in legs that take an edge behind each step in order, from and to the right groups, and no other edge. A leg may start at a different node from the one that the last ended at, even in the same original |
 
 ## What's only tested
 Most of these are compared with plain definitions, on generated graphs that are full of parallel edges and self-loops.
@@ -92,7 +94,8 @@ Most of these are compared with plain definitions, on generated graphs that are 
 - That a quotient's translation finds a way whenever there is one, and by the fewest edges.
 - The sizes that `TooLarge` reports, including `simplify`'s, and the positions that `NotAWalk` and `NoWayThrough` report.
 - The order of merged nodes and edges, and which of several parallel edges a route or a leg takes.
+- How long anything takes, and that a quotient's translation ends.
 - `node_of`, `node_with`, `dropped_edges`, `walk_through`, `network`, and making a graph.
 - `Edge.leads`, which says what following an edge means, for both the code and the proofs.
 
-test/large.stet also runs each construction on millions of edges, where each takes under a second, and translates some long walks. Indexes and arithmetic that the compiler can't prove safe are checked at run time.
+test/large.stet also runs each construction on millions of edges, where each takes about a second or less, and translates some long walks. test/crowds.stet and test/dense.stet check that hubs, merged edges and dense graphs don't slow translations and powers down. Indexes and arithmetic that the compiler can't prove safe are checked at run time.
