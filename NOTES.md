@@ -1,11 +1,7 @@
 # Notes
 
 ## Open questions
-- **Who states the policy for parallel edges and self-loops?** Taken as both. The caller states one wherever merging nodes can create them. Every other construction has one fixed policy, which README.md states.
-- **Which products?** Taken as the Cartesian, tensor and strong products, the three whose paths translate to a path in each original. The lexicographic product's don't, and it's left out.
-- **Which union?** Both: one that keeps the two graphs apart, and one that merges nodes with the same key.
-- **Should a union by key's translation have the fewest legs?** Taken as no: it never looks ahead. With a bus from A to B and a tram from A by B to C, the walk A, B, C changes from the bus to the tram. It can also jump between two nodes of one graph that share a key, even if that graph has an unbroken path. Looking ahead would need a search like a quotient's.
-- **Should a quotient's translation have a limit of its own?** Taken as no. Finding the fewest edges takes time and memory for each member of each group in the walk, again at every visit. A limit would refuse some walks that do have a translation.
+- **Does a merged edge count once toward the cost of looking ahead, or at each step that it's behind?** Taken as at each step. For given graphs, the cost is then in proportion to the walk's length. But a long walk that keeps repeating a heavily merged step, and needs a change, can cost its length times those edges.
 
 ## Rules that must always hold
 1. Every node and edge of a derived graph names what produced it, and that really does produce it.
@@ -13,7 +9,9 @@
 3. I'm never refused for size when the graph would have fit.
 4. The predicted node and edge counts are exactly those of the graph that I then get.
 5. No edge is lost or made up: parallel edges and self-loops go only where the stated policy says.
-6. A path that's translated back is a real path in the original, and goes the same way.
+6. A path that's translated back is a real path in the original, and goes the same way. In a union by key, every leg is a real path in its original, and together they go the way that my walk goes.
+7. A union by key never makes me change more often than my walk needs.
+8. A quotient's translation tells me that a node doesn't exist exactly when my walk is good and its `from` or `to` isn't a node of the original.
 
 ## Other rules that a user would notice
 - A graph that's exactly at the limit is built.
@@ -27,5 +25,8 @@
 - A step that stays put in one of a product's originals is left out of that original's walk.
 - If a walk in an undirected line graph turns onto an edge and off it at the same node, its translation goes along that edge and back.
 - A quotient's translation has the fewest edges, whatever their data says. Which of several such walks it is isn't promised.
-- `NoWayThrough` names the furthest group in the walk that the original can get to. It's also the failure for a `from` or a `to` that isn't in the walk's first or last group, or isn't a node at all.
-- In a union by key, a step takes the first merged edge that carries on its leg, or else the first of all.
+- `NoWayThrough` names the furthest group in the walk that the original can get to. It's also the failure for a `from` or a `to` that's a real node, but isn't in the walk's first or last group.
+- A quotient's translation, including `simplify`'s, fails with `NotAWalk` first, then with `NoSuchNode` for `from`, and then for `to`. All three come before any search.
+- In a union by key, each leg in turn goes as far along the walk as any leg that starts at that step could. A jump between two nodes that share a key starts a new leg, even within one original.
+- Of legs that go equally far, the one that's taken has the earlier merged edge at the first step where they differ. If that's the same undirected edge, whose ends share a key, it's followed from its `from` to its `to`.
+- A union by key doesn't look ahead if always taking the first merged edge that carries on gets through the whole walk in one leg. Otherwise it may take time and memory in proportion to the edges merged behind the walk's steps. Other edges don't slow it, and it doesn't grow with the square of the walk's length.
