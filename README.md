@@ -45,7 +45,7 @@ demo/main.stet is a longer example.
 - `key` is a function of a node's number and data, as in `(_, place) => place.district`.
 - `node_of` finds the node that an original's node became in a union, a product or a quotient.
 - A path is a `Walk`, which lists its nodes and its edges. To search a graph, `network()` hands it to Stet's `graph` package, and `Walk.of(path)` takes a shortest path back.
-- `translate` fails with `NotAWalk` if the walk isn't in the derived graph. A quotient's fails with `NoWayThrough` if only the merging made the walk possible.
+- `translate` fails with `NotAWalk` if the walk isn't in the derived graph. A quotient's also takes a `from` and a `to`, and fails with `NoSuchNode` if the original doesn't have one of them, or with `NoWayThrough` if only the merging made the walk possible.
 - Combining a directed graph with an undirected one fails with `MixedDirections`.
 
 ## Sizes and limits
@@ -77,7 +77,7 @@ These hold for every call that returns, so they don't rule out a panic or a call
 - A complement and a power have the original's nodes, and no self-loops or parallel edges. A complement joins two nodes exactly when the original doesn't. A power joins them exactly when a walk of at most `hops` edges does, and its route is a real walk between them, and a shortest one.
 - A quotient, `simplify` and a union by key have one group for each key that occurs, whose members are exactly the nodes with that key. Each old edge is either a self-loop that the policy drops, or is named by exactly one new edge, which joins the groups of its ends. A new edge names at least one old edge: just one with `:keep`, and with `:merge` no two new edges are parallel.
 
-**Translations.** Each fails with `NotAWalk` exactly when the walk isn't in the derived graph, and only a quotient's can fail otherwise. What it returns is a real walk in the original, and goes the same way:
+**Translations.** Each fails with `NotAWalk` exactly when the walk isn't in the derived graph, and only a quotient's can fail otherwise. That fails with `NoSuchNode` exactly when the walk is good and `from` or `to` isn't a node of the original, and names the first that isn't. What a translation returns is a real walk in the original, and goes the same way:
 
 | From | The walk that's returned |
 |-|-|

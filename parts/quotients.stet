@@ -127,9 +127,18 @@ pub fn Quotient.dropped_edges(self) -> List<Size> { @plan.dropped_edges() }
 // that it starts and ends at.
 //
 // Nodes that share a key needn't be connected, so there may be no such walk.
-pub fn Quotient.translate(self, walk: Walk, from: Size? = none, to: Size? = none) -> Walk
-    fails NotAWalk | NoWayThrough {
+pub fn Quotient.translate(self, walk: Walk, from: Int? = none, to: Int? = none) -> Walk
+    fails NotAWalk | NoSuchNode | NoWayThrough {
   claim (fails NotAWalk) == not @graph.has_walk(walk)
+  claim every original: Original, policy: Policy {
+    if @comes_from(original, policy) {
+      (fails NoSuchNode) == (@graph.has_walk(walk) and (original.lacks(from) or original.lacks(to)))
+        and if fails NoSuchNode(missing) {
+          if original.lacks(from) { from == missing.node } else { to == missing.node }
+        }
+    }
+  }
+
   claim if succeeds {
     every original: Original, policy: Policy {
       if @comes_from(original, policy) {
@@ -142,6 +151,8 @@ pub fn Quotient.translate(self, walk: Walk, from: Size? = none, to: Size? = none
   }
 
   @graph.check_walk(walk)
+  if from is some(node) { _ = @node_of(node) }
+  if to is some(node) { _ = @node_of(node) }
 
   // This is a breadth-first search. A state is a position in the walk and a node of its group, and
   // `positions` has the position for each branch of the tree.
@@ -192,7 +203,7 @@ pub fn Quotient.translate(self, walk: Walk, from: Size? = none, to: Size? = none
 }
 
 // The members of a group that a translation may start at.
-fn Quotient.starts_in(self, group: Size, from: Size?) -> List<Size> {
+fn Quotient.starts_in(self, group: Size, from: Int?) -> List<Size> {
   node = from else return @graph.nodes[group].members
   if @plan.new_nodes.get(node) == group { [node] } else { [] }
 }
@@ -218,6 +229,11 @@ fn Quotient.ways_on(self, node: Size, walk: Walk, position: Size) -> List<(Neigh
 
   for exit in @inner_exits[node] { ways.push((exit, position)) }
   ways
+}
+
+// A number was given, and it isn't one of this graph's nodes.
+spec fn Graph.lacks(self, node: Int?) -> Bool {
+  node is some(number) and not 0 <= number < @nodes.size
 }
 
 spec fn stay_in_groups(lists: [List<Neighbor>], new_nodes: [Size]) -> Bool {

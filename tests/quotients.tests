@@ -178,8 +178,32 @@ test "a walk that only the merging made possible is refused" {
   )
   expect merged.translate(merged.graph.walk_through([0, 1, 2])) fails NoWayThrough { position: 1 }
   expect merged.translate(Walk.at(0), from: 3) fails NoWayThrough { position: 0 }
-  expect merged.translate(Walk.at(0), from: 4) fails NoWayThrough { position: 0 }
+  expect merged.translate(Walk.at(0), from: 4) fails NoSuchNode { node: 4 }
   expect merged.translate(Walk.at(3)) fails NotAWalk { position: 0 }
+}
+
+test "a start or an end that isn't a node is named" {
+  graph = sample(:directed, 4, [(0, 2), (0, 1), (1, 3)])
+  merged = quotient(graph, (node, _) => node / 2, simple, roomy)
+  walk = merged.graph.walk_through([0, 1])
+  expect merged.translate(walk, 0, 3) == Walk { nodes: [0, 1, 3], edges: [1, 2] }
+  expect merged.translate(walk, 2, 3) fails NoWayThrough { position: 0 }
+  expect merged.translate(walk, 0, 1) fails NoWayThrough { position: 1 }
+  expect merged.translate(walk, 4, 3) fails NoSuchNode { node: 4 }
+  expect merged.translate(walk, 0, 7) fails NoSuchNode { node: 7 }
+  expect merged.translate(walk, 2, 7) fails NoSuchNode { node: 7 }
+  expect merged.translate(walk, 9, 7) fails NoSuchNode { node: 9 }
+  expect merged.translate(walk, from: -1) fails NoSuchNode { node: -1 }
+  expect merged.translate(walk, to: -1) fails NoSuchNode { node: -1 }
+
+  backward = Walk { nodes: [1, 0], edges: [0] }
+  expect merged.translate(backward, 9, 7) fails NotAWalk { position: 1 }
+}
+
+test "a simplified graph names a start or an end that isn't a node" {
+  merged = simplify(chain(:undirected, 1), simple, roomy)
+  expect merged.translate(Walk.at(0), from: 2) fails NoSuchNode { node: 2 }
+  expect merged.translate(Walk.at(0), to: 2) fails NoSuchNode { node: 2 }
 }
 
 test "a refusal names the furthest group that the original can get to" {
