@@ -33,7 +33,7 @@ demo/main.stet is a longer example.
 | Call | A node's origin | An edge's origin | `translate(walk)` returns |
 |-|-|-|-|
 | `union(left, right, limit)` | `Source`: a side and a node | `Source`: a side and an edge | A side, and the walk there |
-| `union_by_key(left, right, key, policy, limit)` | `Group`: a key and its nodes | The edges that became it | Legs, each in one original |
+| `union_by_key(left, right, key, policy, limit)` | `Group`: a key and its nodes | The edges that became it | The fewest legs, each an unbroken walk in one original |
 | `complement(graph, limit)` | The same node | `Gap`: a pair with no edge | Not offered, since the original has none of its edges |
 | `product(left, right, kind, limit)` | `Pair`: a node of each | `Move`: what it does in each | A walk in each original |
 | `power(graph, hops, limit)` | The same node | `Route`: a shortest walk, which `walk_of` spells out | The routes end to end |

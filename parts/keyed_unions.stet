@@ -109,7 +109,7 @@ pub fn KeyedUnion.dropped_edges(self) -> List<Source> {
 }
 
 // Splits a walk into legs, each of which starts at a node with the key that the last one ended at.
-// Of merged edges, a step takes the first that carries on its leg, or else the first of all.
+// Each leg goes as far as any could from its first step, so there are as few as the walk allows.
 pub fn KeyedUnion.translate(self, walk: Walk) -> List<Leg> fails NotAWalk {
   claim succeeds == @graph.has_walk(walk)
   claim if succeeds {
@@ -123,90 +123,110 @@ pub fn KeyedUnion.translate(self, walk: Walk) -> List<Leg> fails NotAWalk {
   @graph.check_walk(walk)
   if walk.edges.is_empty() { return [Leg.at(@graph.nodes[walk.nodes[0]].members[0])] }
 
-  var legs = List<Leg>()
-  for at, edge in walk.edges {
-    invariant at == 0 or legs.size > 0
-    invariant every a: Original, b: Original, policy: Policy {
-      if @comes_from(a, b, policy) {
-        are_real_legs(legs, a, b) and @goes_the_same_way(legs, walk, at)
-      }
-    }
-
-    choices = @crossings(@source_for(edge, legs), walk.nodes[at])
-    onward = choices.find_where(choice => legs.last() is some(leg) and leg.end() == choice.start)
-    if onward is none { legs.push(Leg.at(choices[0].start)) }
-    chosen = choices[onward else 0]
-    proof crossing_takes_step(self, chosen, walk, at)
-    prove legs[legs.size - 1].side == chosen.start.side
-      and legs[legs.size - 1].walk.end() == chosen.start.number
-    prove every a: Original, b: Original, policy: Policy {
-      if @comes_from(a, b, policy) {
-        @is_crossing(chosen, walk.nodes[at], a, b) and are_real_legs(legs, a, b)
-      }
-    }
-
-    legs[legs.size - 1].walk.step(chosen.edge, chosen.to)
+  var legs = List<Leg>(), done: Size = 0
+  while done < walk.edges.size {
+    leg = @longest_leg(walk, done)
+    done += leg.walk.edges.size
+    legs.push(leg)
   }
 
   legs
 }
 
-// Of the edges that became this one, the first that carries on the last leg, or else the first.
-fn KeyedUnion.source_for(self, edge: Size, legs: [Leg]) -> Source {
-  if legs.last() is some(leg)
-      and @plan.skip_to(edge, @exits[@apart.place_of(leg.end())]).first() is some(exit)
-      and @plan.new_edges[exit.edge] == edge {
-    return @apart.graph.edges[exit.edge].data
-  }
+// The first of the legs that start at this position in the walk, and go as far as any does.
+fn KeyedUnion.longest_leg(self, walk: Walk, first: Size) -> Leg {
+  var dead_ends = DeadEnds()
+  if @first_leg(walk, first, walk.edges.size, edit dead_ends) is some(leg) { return leg }
 
-  @graph.edges[edge].data[0]
+  // Searching again is cheaper than copying the best leg so far each time that it's beaten.
+  var furthest = first
+  for (position, _) in dead_ends { furthest = max(furthest, position) }
+  dead_ends.clear()
+  @first_leg(walk, first, furthest, edit dead_ends) else panic("the first search got this far")
 }
 
-// One way to follow an edge of an original.
-data Crossing { start: Source, edge: Size, to: Size }
+// Each is a position in the walk, and a node of the disjoint union that can't get from there to a
+// search's goal. Remembering them means that a search tries each edge at most once for each step
+// and direction.
+type DeadEnds = Set<(Size, Size)>
 
-// The ways to follow an original's edge from a node in this group.
-fn KeyedUnion.crossings(self, source: Source, group: Size) -> List<Crossing> {
-  claim every a: Original, b: Original, policy: Policy {
-    if @comes_from(a, b, policy)
-        and source.number < (if source.side is :left { a } else { b }).edges.size {
-      every crossing in result {
-        crossing.start.side == source.side
-          and crossing.edge == source.number
-          and @is_crossing(crossing, group, a, b)
+// A search came to `node` by `edge`, and has yet to try its exits from `untried` on.
+data Fork { edge: Size, node: Size, untried: Size }
+
+// The first leg from one position in the walk to another, in the order of the merged edges.
+fn KeyedUnion.first_leg(
+  self,
+  walk: Walk,
+  first: Size,
+  goal: Size,
+  edit dead_ends: DeadEnds,
+) -> Leg? {
+  for source in @graph.edges[walk.edges[first]].data {
+    number = @apart.edge_of(source)
+    edge = @apart.graph.edges[number]
+    for (start, node) in [(edge.from, edge.to), (edge.to, edge.from)] {
+      if @plan.new_nodes[start] == walk.nodes[first]
+          and edge.leads(start, node, @graph.direction)
+          and @trail_by(Neighbor { node, edge: number }, walk, first, goal, edit dead_ends)
+            is some(trail) {
+        return @leg_along(start, trail)
       }
     }
   }
 
-  edge = @apart.graph.edges[@apart.edge_of(source)]
-  var ways: List<(Size, Size)> = [(edge.from, edge.to)]
-  if edge.is_two_way(@graph.direction) { ways.push((edge.to, edge.from)) }
-  ways.retain(((from, _)) => @plan.new_nodes[from] == group)
-  ways.map(((from, to)) => Crossing {
-    start: @apart.graph.nodes[from],
-    edge: source.number,
-    to: @apart.graph.nodes[to].number,
-  })
+  none
+}
+
+// Takes the step at `first` by this exit, and searches depth first for a way on to the goal. It
+// reads a node's next exit only if the last led to a dead end, so lucky first choices cost little.
+fn KeyedUnion.trail_by(
+  self,
+  entry: Neighbor,
+  walk: Walk,
+  first: Size,
+  goal: Size,
+  edit dead_ends: DeadEnds,
+) -> List<Fork>? {
+  if dead_ends.has((first + 1, entry.node)) { return none }
+
+  var trail: List<Fork> = [@fork_at(entry, walk, first + 1)]
+  while trail.last() is some(fork) {
+    position = first + trail.size
+    if position == goal { return trail }
+
+    if @exits[fork.node].get(fork.untried) is some(exit)
+        and @plan.rank(exit) == walk.edges[position] {
+      trail[trail.size - 1].untried += 1
+      if not dead_ends.has((position + 1, exit.node)) {
+        trail.push(@fork_at(exit, walk, position + 1))
+      }
+    } else {
+      dead_ends.add((position, fork.node))
+      _ = trail.pop()
+    }
+  }
+
+  none
+}
+
+// Where an exit leads, with the node's exits skipped up to those behind the step at this position.
+fn KeyedUnion.fork_at(self, exit: Neighbor, walk: Walk, position: Size) -> Fork {
+  exits = @exits[exit.node]
+  ahead = if walk.edges.get(position) is some(step) { @plan.skip_to(step, exits).size } else { 0 }
+  Fork { edge: exit.edge, node: exit.node, untried: exits.size - ahead }
+}
+
+// Puts a trail in the numbers of its own original.
+fn KeyedUnion.leg_along(self, start: Size, trail: [Fork]) -> Leg {
+  var leg = Leg.at(@apart.graph.nodes[start])
+  for fork in trail {
+    leg.walk.step(@apart.graph.edges[fork.edge].data.number, @apart.graph.nodes[fork.node].number)
+  }
+
+  leg
 }
 
 fn Leg.at(node: Source) -> Leg { Leg { side: node.side, walk: Walk.at(node.number) } }
-
-fn Leg.end(self) -> Source { Source { side: @side, number: @walk.end() } }
-
-// The crossing follows a real edge, from a member of the group.
-spec fn KeyedUnion.is_crossing(
-  self,
-  crossing: Crossing,
-  group: Size,
-  left: Original,
-  right: Original,
-) -> Bool {
-  original = if crossing.start.side is :left { left } else { right }
-  group < @graph.nodes.size
-    and @graph.nodes[group].members.has(crossing.start)
-    and crossing.edge < original.edges.size
-    and original.edges[crossing.edge].leads(crossing.start.number, crossing.to, original.direction)
-}
 
 spec fn are_real_legs(legs: [Leg], left: Original, right: Original) -> Bool {
   every leg in legs {

@@ -82,10 +82,6 @@ pub fn Union.node_of(self, side: Side, node: Int) -> Size fails NoSuchNode {
   first + node
 }
 
-fn Union.place_of(self, node: Source) -> Size {
-  if node.side is :left { node.number } else { @left_node_count + node.number }
-}
-
 fn Union.edge_of(self, source: Source) -> Size {
   if source.side is :left { source.number } else { @left_edge_count + source.number }
 }

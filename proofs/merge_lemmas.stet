@@ -82,23 +82,3 @@ proof fn path_keeps_to_walk<K: Key + Copy + Owned>(
     path_keeps_to_walk(merged, walk, tree, positions, tip, path, length - 1)
   }
 }
-
-// An edge that's behind a step, and is followed from the step's first group, leads to its second.
-proof fn crossing_takes_step<K: Key + Copy + Owned>(
-  united: KeyedUnion<K>,
-  crossing: Crossing,
-  walk: Walk,
-  at: Int,
-) {
-  spec side = crossing.start.side
-
-  require united.graph.has_walk(walk) and 0 <= at < walk.edges.size
-
-  claim every a: Original, b: Original, policy: Policy {
-    if united.comes_from(a, b, policy)
-        and united.graph.edges[walk.edges[at]].data.has(Source { side, number: crossing.edge })
-        and united.is_crossing(crossing, walk.nodes[at], a, b) {
-      united.graph.nodes[walk.nodes[at + 1]].members.has(Source { side, number: crossing.to })
-    }
-  }
-}

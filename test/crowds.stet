@@ -6,7 +6,10 @@ import graphops { Direction, Graph, Limit, Loops, Parallels, Policy, Walk }
 
 const limit = Limit { nodes: 1_000_000, edges: 1_000_000 }
 const crowd_size = 20_000
-const steps = 1000
+
+// A union by key may read the far relatives' edges once to look ahead, since they're merged behind
+// its walk's steps. With this many steps, that's a small part of the time.
+const steps = 5000
 
 // Reading the crowd at each step is from fifty to thousands of times slower.
 const max_slowdown = 20

@@ -1,9 +1,9 @@
 import graphops {
-  Counts, Direction, Graph, Leg, Limit, MixedDirections, NoSuchNode, Policy, Side, Source, TooLarge,
-  Walk, keep_all, simple, union_by_key, union_by_key_size,
+  Counts, Direction, Graph, KeyedUnion, Leg, Limit, MixedDirections, NoSuchNode, Policy, Side,
+  Source, TooLarge, Walk, keep_all, simple, union_by_key, union_by_key_size,
 }
 import ./samples {
-  Sketch, arcs_of, bundles_by_definition, chain, ends_of, is_walk, roomy, sample, wander,
+  Sample, Sketch, arcs_of, bundles_by_definition, chain, ends_of, is_walk, roomy, sample, wander,
 }
 
 test "two networks are joined at the stops that they share" {
@@ -70,7 +70,7 @@ test "a union by key matches its definition" (
   expect both.dropped_edges() == edges.filter(edge => not kept.has(edge))
 }
 
-test "a step takes the first merged edge that carries on its leg, or else the first of all" {
+test "of parallel edges that go equally far, a leg takes the first" {
   left = sample(:directed, 4, [(1, 2), (1, 2), (2, 3), (2, 3)])
   right = sample(:directed, 2, [(0, 1), (0, 1)])
   both = union_by_key(left, right, (node, _) => node, simple, roomy)
@@ -82,34 +82,107 @@ test "a step takes the first merged edge that carries on its leg, or else the fi
   expect both.translate(Walk.at(1)) == [Leg { side: :left, walk: Walk.at(1) }]
 }
 
-test "each step takes the first merged edge that it should" (
+// Each letter is a node, and is its key.
+fn lettered(direction: Direction, keys: Str, edges: [(Int, Int)]) -> Graph<u8, Int> {
+  sample(direction, keys.size, edges).map(node => keys[node], edge => edge)
+}
+
+fn legs_through(both: KeyedUnion<u8>, keys: Str) -> List<Leg> {
+  nodes = keys.bytes.map(key => both.node_with(key) else panic("some node has each key"))
+  both.translate(both.graph.walk_through(nodes))
+}
+
+fn leg_in(side: Side, nodes: [Size], edges: [Size]) -> Leg {
+  Leg { side, walk: Walk { nodes, edges } }
+}
+
+test "a ride that can stay on the tram doesn't start on the bus" {
+  bus = lettered(:undirected, "AB", [(0, 1)])
+  tram = lettered(:undirected, "ABC", [(0, 1), (1, 2)])
+  merged = union_by_key(bus, tram, (_, key) => key, simple, roomy)
+  expect legs_through(merged, "ABC") == [leg_in(:right, [0, 1, 2], [0, 1])]
+
+  // Here the walk itself chooses the bus.
+  kept = union_by_key(bus, tram, (_, key) => key, keep_all, roomy)
+  expect kept.translate(Walk { nodes: [0, 1, 2], edges: [0, 2] })
+    == [leg_in(:left, [0, 1], [0]), leg_in(:right, [1, 2], [1])]
+}
+
+test "a leg doesn't jump between nodes that share a key if there's an unbroken path" {
+  left = lettered(:directed, "ABBC", [(0, 1), (0, 2), (2, 3)])
+  both = union_by_key(left, lettered(:directed, "", []), (_, key) => key, simple, roomy)
+  expect legs_through(both, "ABC") == [leg_in(:left, [0, 2, 3], [1, 2])]
+}
+
+test "each leg goes as far as it can, and a tie goes to the first edge" {
+  left = lettered(:undirected, "ABCCDE", [(0, 1), (1, 2), (3, 4), (4, 5)])
+  right = lettered(:undirected, "ABCD", [(0, 1), (1, 2), (2, 3)])
+  both = union_by_key(left, right, (_, key) => key, simple, roomy)
+  expect legs_through(both, "ABCDE")
+    == [leg_in(:right, [0, 1, 2, 3], [0, 1, 2]), leg_in(:left, [4, 5], [3])]
+  expect legs_through(both, "ABC") == [leg_in(:left, [0, 1, 2], [0, 1])]
+}
+
+test "an edge whose ends share a key is followed backward only if that goes further" {
+  left = lettered(:undirected, "AAB", [(0, 1), (0, 2)])
+  policy = Policy { loops: :keep, parallels: :merge }
+  both = union_by_key(left, lettered(:undirected, "", []), (_, key) => key, policy, roomy)
+  expect legs_through(both, "AAB") == [leg_in(:left, [1, 0, 2], [0, 1])]
+  expect legs_through(both, "AA") == [leg_in(:left, [0, 1], [0])]
+}
+
+// Every leg of one edge that takes this step of the walk, in the order that breaks ties.
+fn ways_to_step(both: KeyedUnion<Int>, originals: [Sample; 2], walk: Walk, at: Size) -> List<Leg> {
+  var ways = List<Leg>()
+  for source in both.graph.edges[walk.edges[at]].data {
+    for (from, to, edge) in arcs_of(originals[Int(source.side)]) {
+      if edge == source.number and both.node_of(source.side, from) == walk.nodes[at] {
+        ways.push(leg_in(source.side, [from, to], [edge]))
+      }
+    }
+  }
+
+  ways
+}
+
+// Lists every leg that starts at a step, one length at a time, and takes the first of the longest.
+fn legs_by_definition(both: KeyedUnion<Int>, originals: [Sample; 2], walk: Walk) -> List<Leg> {
+  var legs = List<Leg>(), longest = List<Leg>()
+  for at, _ in walk.edges {
+    ways = ways_to_step(both, originals, walk, at)
+    var longer = List<Leg>()
+    for leg in longest {
+      for way in ways.filter(way => way.side == leg.side and way.walk.nodes[0] == leg.walk.end()) {
+        longer.push(
+          leg_in(leg.side, leg.walk.nodes + [way.walk.end()], leg.walk.edges + way.walk.edges)
+        )
+      }
+    }
+
+    if longer.is_empty() { legs.extend(longest.first_items(1)) }
+    longest = if longer.is_empty() { ways } else { longer }
+  }
+
+  legs.extend(longest.first_items(1))
+  legs
+}
+
+// With few keys, most steps have several edges behind them.
+type KeyCount = Int where 1 <= it <= 4
+
+test "each leg is the first of those that go furthest" (
   a: Sketch,
   b: Sketch,
   direction: Direction,
   policy: Policy,
-  choices: List<u8>,
+  keys: KeyCount,
+  choices: [u8; 6],
 ) {
-  left = a.graph(direction)
-  right = b.graph(direction)
-  both = union_by_key(left, right, (node, _) => node % 2, policy, roomy)
+  (left, right) = (a.graph(direction), b.graph(direction))
+  both = union_by_key(left, right, (_, node) => node % keys, policy, roomy)
   walk = wander(both.graph, choices) else return
-  var done = 0, last: Source? = none
-  for leg in both.translate(walk) {
-    for at, number in leg.walk.edges {
-      merged = both.graph.edges[walk.edges[done]].data
-      onward = merged.find_where(source => {
-        arcs = arcs_of(if source.side is :left { left } else { right })
-        arcs.any(((from, _, edge)) => {
-          edge == source.number and last == Source { side: source.side, number: from }
-        })
-      })
-
-      expect Source { side: leg.side, number } == merged[onward else 0]
-      expect (at == 0) == (onward is none)
-      last = Source { side: leg.side, number: leg.walk.nodes[at + 1] }
-      done += 1
-    }
-  }
+  if walk.edges.is_empty() { return }
+  expect both.translate(walk) == legs_by_definition(both, [left, right], walk)
 }
 
 test "a union by key accounts for every edge, and its walks are real legs" (
