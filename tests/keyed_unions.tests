@@ -237,3 +237,62 @@ test "a long walk along heavily merged edges is translated" {
   expect both.translate(walk)
     == [Leg { side: :left, walk: line.walk_through(line.nodes.map(node => Size(node))) }]
 }
+
+// For each key below `count`, two nodes of their own with that key and the next, and an edge.
+fn pieces(count: Size) -> Sample {
+  edges = List.filled_by(count, at => (2 * at, 2 * at + 1))
+  sample(:directed, 2 * count, edges).map(node => (node + 1) / 2, edge => edge)
+}
+
+// This and the next three tests run out of time if looking ahead repeats its work, or reads edges
+// that aren't behind the walk's steps.
+test "a long walk is one leg along a chain, and a leg for each piece without it" {
+  length = 200_000
+  line = chain(:directed, length)
+  stops = line.nodes.map(node => Size(node))
+  both = union_by_key(pieces(length), line, (_, key) => key, simple, roomy)
+  expect both.translate(both.graph.walk_through(stops)) == [leg_in(:right, stops, stops[..length])]
+
+  alone = union_by_key(pieces(length), Sample.new(:directed), (_, key) => key, simple, roomy)
+  expect alone.translate(alone.graph.walk_through(stops))
+    == List.filled_by(length, at => leg_in(:left, [2 * at, 2 * at + 1], [at]))
+}
+
+// The left has a chain that's one step short of the walk, and the right has pieces for all of it.
+fn expect_one_change(left: Sample, length: Size, first_edges: [Size]) {
+  both = union_by_key(left, pieces(length + 1), (_, key) => key, simple, roomy)
+  stops = List.filled_by(length + 2, at => Size(at))
+  expect both.translate(both.graph.walk_through(stops)) == [
+    leg_in(:left, stops[..length + 1], first_edges),
+    leg_in(:right, [2 * length, 2 * length + 1], [length]),
+  ]
+}
+
+test "a long leg passes a dead end at every step" {
+  length = 100_000
+  var comb = Sample.new(:directed, List.filled_by(length + 1, key => Int(key)))
+  var main_line = List<Size>()
+  for at in 0..length {
+    // A spur at the last step would go just as far.
+    if at < length - 1 { _ = comb.add_edge(at, comb.add_node(at + 1), 0) }
+    main_line.push(comb.add_edge(at, at + 1, 0))
+  }
+
+  expect_one_change(comb, length, main_line)
+}
+
+test "a long leg has two ways to take every step" {
+  length = 100_000
+  doubled = sample(:directed, length + 1, List.filled_by(2 * length, at => (at / 2, at / 2 + 1)))
+  expect_one_change(doubled, length, List.filled_by(length, at => 2 * at))
+}
+
+test "a tour changes at a hub that has many other edges" {
+  leaves = 100_000
+  out = sample(:directed, leaves + 1, List.filled_by(leaves, leaf => (0, leaf + 1)))
+  back = sample(:directed, leaves + 1, List.filled_by(leaves, leaf => (leaf + 1, 0)))
+  both = union_by_key(out, back, (_, key) => key, simple, roomy)
+  stops = List.filled_by(2 * leaves + 1, at => Size(if at % 2 == 0 { 0 } else { at / 2 + 1 }))
+  expect both.translate(both.graph.walk_through(stops))
+    == List.filled_by(2 * leaves, at => leg_in(Side.all[at % 2], stops[at..at + 2], [at / 2]))
+}
