@@ -24,3 +24,4 @@ part parts/keyed_unions
 part parts/networks
 part proofs/merge_lemmas
 part proofs/search_lemmas
+part proofs/leg_lemmas

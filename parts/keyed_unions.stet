@@ -8,6 +8,7 @@ pub type KeyedUnion<K: Key + Copy + Owned> {
   plan: MergePlan<K>,
   exits: List<List<Neighbor>>,
 }
+  claim @apart.graph.has_exits(@exits)
 
 // A stretch of a union's walk that lies in one original.
 pub data Leg { side: Side, walk: Walk }
@@ -125,6 +126,13 @@ pub fn KeyedUnion.translate(self, walk: Walk) -> List<Leg> fails NotAWalk {
 
   var legs = List<Leg>(), done: Size = 0
   while done < walk.edges.size {
+    invariant done <= walk.edges.size and (done == 0 or legs.size > 0)
+    invariant every a: Original, b: Original, policy: Policy {
+      if @comes_from(a, b, policy) {
+        are_real_legs(legs, a, b) and @goes_the_same_way(legs, walk, done)
+      }
+    }
+
     leg = @longest_leg(walk, done)
     done += leg.walk.edges.size
     legs.push(leg)
@@ -135,11 +143,17 @@ pub fn KeyedUnion.translate(self, walk: Walk) -> List<Leg> fails NotAWalk {
 
 // The first of the legs that start at this position in the walk, and go as far as any does.
 fn KeyedUnion.longest_leg(self, walk: Walk, first: Size) -> Leg {
+  proved require @graph.has_walk(walk) and first < walk.edges.size
+  claim 0 < result.walk.edges.size <= walk.edges.size - first
+  claim every a: Original, b: Original, policy: Policy {
+    if @comes_from(a, b, policy) { result.is_real(a, b) and @takes_steps(result, walk, first) }
+  }
+
   var dead_ends = DeadEnds()
   if @first_leg(walk, first, walk.edges.size, edit dead_ends) is some(leg) { return leg }
 
   // Searching again is cheaper than copying the best leg so far each time that it's beaten.
-  var furthest = first
+  var furthest: Int = first
   for (position, _) in dead_ends { furthest = max(furthest, position) }
   dead_ends.clear()
   @first_leg(walk, first, furthest, edit dead_ends) else panic("the first search got this far")
@@ -148,7 +162,7 @@ fn KeyedUnion.longest_leg(self, walk: Walk, first: Size) -> Leg {
 // Each is a position in the walk, and a node of the disjoint union that can't get from there to a
 // search's goal. Remembering them means that a search tries each edge at most once for each step
 // and direction.
-type DeadEnds = Set<(Size, Size)>
+type DeadEnds = Set<(Int, Size)>
 
 // A search came to `node` by `edge`, and has yet to try its exits from `untried` on.
 data Fork { edge: Size, node: Size, untried: Size }
@@ -161,6 +175,17 @@ fn KeyedUnion.first_leg(
   goal: Size,
   edit dead_ends: DeadEnds,
 ) -> Leg? {
+  proved require @graph.has_walk(walk) and first < walk.edges.size
+  claim if result is some(leg) {
+    0 < leg.walk.edges.size <= walk.edges.size - first and leg.walk.edges.size == goal - first
+  }
+
+  claim if result is some(leg) {
+    every a: Original, b: Original, policy: Policy {
+      if @comes_from(a, b, policy) { leg.is_real(a, b) and @takes_steps(leg, walk, first) }
+    }
+  }
+
   for source in @graph.edges[walk.edges[first]].data {
     number = @apart.edge_of(source)
     edge = @apart.graph.edges[number]
@@ -169,7 +194,16 @@ fn KeyedUnion.first_leg(
           and edge.leads(start, node, @graph.direction)
           and @trail_by(Neighbor { node, edge: number }, walk, first, goal, edit dead_ends)
             is some(trail) {
-        return @leg_along(start, trail)
+        leg = @leg_along(start, trail)
+        prove every a: Original, b: Original, policy: Policy {
+          if @comes_from(a, b, policy) { leg.is_real(a, b) and @takes_steps(leg, walk, first) }
+        } by {
+          if @comes_from(a, b, policy) {
+            trail_makes_leg(self, walk, first, start, trail, leg, a, b, policy)
+          }
+        }
+
+        return leg
       }
     }
   }
@@ -187,10 +221,17 @@ fn KeyedUnion.trail_by(
   goal: Size,
   edit dead_ends: DeadEnds,
 ) -> List<Fork>? {
+  proved require first < walk.edges.size
+  claim if result is some(trail) {
+    trail.size == goal - first and @is_trail(trail, entry, walk, first)
+  }
+
   if dead_ends.has((first + 1, entry.node)) { return none }
 
   var trail: List<Fork> = [@fork_at(entry, walk, first + 1)]
   while trail.last() is some(fork) {
+    invariant trail.is_empty() or @is_trail(trail, entry, walk, first)
+
     position = first + trail.size
     if position == goal { return trail }
 
@@ -218,6 +259,8 @@ fn KeyedUnion.fork_at(self, exit: Neighbor, walk: Walk, position: Size) -> Fork 
 
 // Puts a trail in the numbers of its own original.
 fn KeyedUnion.leg_along(self, start: Size, trail: [Fork]) -> Leg {
+  claim @apart.spells(start, trail, result)
+
   var leg = Leg.at(@apart.graph.nodes[start])
   for fork in trail {
     leg.walk.step(@apart.graph.edges[fork.edge].data.number, @apart.graph.nodes[fork.node].number)
@@ -229,9 +272,11 @@ fn KeyedUnion.leg_along(self, start: Size, trail: [Fork]) -> Leg {
 fn Leg.at(node: Source) -> Leg { Leg { side: node.side, walk: Walk.at(node.number) } }
 
 spec fn are_real_legs(legs: [Leg], left: Original, right: Original) -> Bool {
-  every leg in legs {
-    if leg.side is :left { left.has_walk(leg.walk) } else { right.has_walk(leg.walk) }
-  }
+  every leg in legs { leg.is_real(left, right) }
+}
+
+spec fn Leg.is_real(self, left: Original, right: Original) -> Bool {
+  if @side is :left { left.has_walk(@walk) } else { right.has_walk(@walk) }
 }
 
 // End to end, the legs take an edge behind each of the walk's first `count` steps, and no others.
@@ -241,14 +286,20 @@ spec fn KeyedUnion.goes_the_same_way(self, legs: [Leg], walk: Walk, count: Int) 
 
   last = legs.last() else return count == 0
   first = count - last.walk.edges.size
+  @takes_steps(last, walk, first) and @goes_the_same_way(legs[..legs.size - 1], walk, first)
+}
+
+// From this position on, the leg passes through the walk's groups, by an edge behind each step.
+spec fn KeyedUnion.takes_steps(self, leg: Leg, walk: Walk, first: Int) -> Bool {
+  require @graph.has_walk(walk)
+
   0 <= first
-    and count <= walk.edges.size
-    and @goes_the_same_way(legs[..legs.size - 1], walk, first)
-    and (every at, number in last.walk.nodes {
-      @graph.nodes[walk.nodes[first + at]].members.has(Source { side: last.side, number })
+    and first + leg.walk.edges.size <= walk.edges.size
+    and (every at, number in leg.walk.nodes {
+      @graph.nodes[walk.nodes[first + at]].members.has(Source { side: leg.side, number })
     })
-    and every at, number in last.walk.edges {
-      @graph.edges[walk.edges[first + at]].data.has(Source { side: last.side, number })
+    and every at, number in leg.walk.edges {
+      @graph.edges[walk.edges[first + at]].data.has(Source { side: leg.side, number })
     }
 }
 
