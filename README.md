@@ -46,12 +46,15 @@ demo/main.stet is a longer example.
 - `node_of` finds the node that an original's node became in a union, a product or a quotient.
 - A path is a `Walk`, which lists its nodes and its edges. To search a graph, `network()` hands it to Stet's `graph` package, and `Walk.of(path)` takes a shortest path back.
 - `translate` fails with `NotAWalk` if the walk isn't in the derived graph. A quotient's also takes a `from` and a `to`, and fails with `NoSuchNode` if the original doesn't have one of them, or with `NoWayThrough` if only the merging made the walk possible.
+- A union by key's legs each go as far along the walk as they can. Of those that go equally far, it takes the one with the earlier merged edge where they first differ.
 - Combining a directed graph with an undirected one fails with `MixedDirections`.
 
 ## Sizes and limits
 Each construction has a function that predicts its exact size, such as `product_size(left, right, kind)`. If that's over the `Limit` on nodes or on edges, the construction fails with `TooLarge`. A prediction or a refusal only takes memory in proportion to the originals. Its time is about in proportion too, except that a power has to search from every node. `power_size` visits each pair that it counts, while `power` stops counting once it's over the limit.
 
 A translation's time goes by the walk and its result, except that a quotient's searches a group each time that the walk comes to it, and the `Limit` doesn't cover that. A thousand steps between two groups of 50,000 nodes can take gigabytes.
+
+A union by key's translation also searches, unless taking the first merged edge that carries on gets it through the whole walk in one leg. That takes time and memory up to the number of edges merged behind each step, added up over the steps, and the `Limit` doesn't cover it either. It matters when a long walk keeps repeating a heavily merged step: 20,000 steps between two keys, over a chain of 10,000 edges that alternates between them, take seconds and over a gigabyte.
 
 ## Parallel edges and self-loops
 | Construction | Parallel edges | Self-loops |
@@ -86,15 +89,16 @@ These hold for every call that returns, so they don't rule out a panic or a call
 | A line graph | Takes the edges that were visited and makes the same turns, in order. It has no other edge, except to come back along one for a second turn at the same node |
 | A power | Passes the same nodes in order, each a route's length after the last |
 | A quotient | Takes an edge behind each step in order, stays inside a group between them, and keeps to `from` and `to` |
-| A union by key | Is in legs that take an edge behind each step in order, from and to the right groups, and no other edge. A leg may start at a different node from the one that the last ended at, even in the same original |
+| A union by key | Is in legs that take an edge behind each step in order, from and to the right groups, and no other edge. No such legs could be fewer, and a walk with no steps has one. A leg may start at a different node from the one that the last ended at, even in the same original |
 
 ## What's only tested
 Most of these are compared with plain definitions, on generated graphs that are full of parallel edges and self-loops.
 - That a product and a line graph have every node and edge of their definitions, each once, and no others.
 - That a quotient's translation finds a way whenever there is one, and by the fewest edges.
 - The sizes that `TooLarge` reports, including `simplify`'s, and the positions that `NotAWalk` and `NoWayThrough` report.
-- The order of merged nodes and edges, and which of several parallel edges a route or a leg takes.
-- How long anything takes, and that a quotient's translation ends.
+- The order of merged nodes and edges, and which of several parallel edges a route takes.
+- Which legs a union by key returns, of those that are equally few.
+- How long anything takes, and that the search in a quotient's or a union by key's translation ends without a panic.
 - `node_of`, `node_with`, `dropped_edges`, `walk_through`, `network`, and making a graph.
 - `Edge.leads`, which says what following an edge means, for both the code and the proofs.
 

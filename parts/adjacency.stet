@@ -38,7 +38,7 @@ data Neighbor { node: Size, edge: Size }
 
 // For each node, every edge that leaves it, in order, and where that leads.
 fn Graph.exits(self) -> List<List<Neighbor>> {
-  claim @has_neighbors(result)
+  claim @has_neighbors(result) and @has_every_exit(result)
 
   var lists = List.filled(@nodes.size, List<Neighbor>())
   for number, edge in @edges {
@@ -77,6 +77,15 @@ spec fn Graph.has_exits(self, lists: [List<Neighbor>]) -> Bool {
     every exit in list {
       exit.edge < @edges.size and @edges[exit.edge].leads(node, exit.node, @direction)
     }
+  }
+}
+
+// Each edge is listed at each node that it can be followed from.
+spec fn Graph.has_every_exit(self, lists: [List<Neighbor>]) -> Bool {
+  lists.size == @nodes.size and every number, edge in @edges {
+    lists[edge.from].has(Neighbor { node: edge.to, edge: number })
+      and (@direction is :directed
+        or lists[edge.to].has(Neighbor { node: edge.from, edge: number }))
   }
 }
 

@@ -8,7 +8,8 @@ pub type KeyedUnion<K: Key + Copy + Owned> {
   plan: MergePlan<K>,
   exits: List<List<Neighbor>>,
 }
-  claim @apart.graph.has_exits(@exits)
+  claim @apart.graph.has_exits(@exits) and @apart.graph.has_every_exit(@exits)
+  claim every list in @exits { @plan.is_by_rank(list) }
 
 // A stretch of a union's walk that lies in one original.
 pub data Leg { side: Side, walk: Walk }
@@ -121,6 +122,17 @@ pub fn KeyedUnion.translate(self, walk: Walk) -> List<Leg> fails NotAWalk {
     }
   }
 
+  // However else the legs are chosen, they don't get through the walk with fewer changes.
+  claim if succeeds {
+    every a: Original, b: Original, policy: Policy, others: List<Leg> {
+      if @comes_from(a, b, policy)
+          and are_real_legs(others, a, b)
+          and @goes_the_same_way(others, walk, walk.edges.size) {
+        result.size <= max(others.size, 1)
+      }
+    }
+  }
+
   @graph.check_walk(walk)
   if walk.edges.is_empty() { return [Leg.at(@graph.nodes[walk.nodes[0]].members[0])] }
 
@@ -133,7 +145,24 @@ pub fn KeyedUnion.translate(self, walk: Walk) -> List<Leg> fails NotAWalk {
       }
     }
 
+    invariant every a: Original, b: Original, policy: Policy {
+      if @comes_from(a, b, policy) {
+        @legs_stop_by(done, legs.size, walk, a, b)
+          and (legs.size == 0 or @legs_stop_by(walk.edges.size - 1, legs.size - 1, walk, a, b))
+      }
+    }
+
     leg = @longest_leg(walk, done)
+    prove every a: Original, b: Original, policy: Policy {
+      if @comes_from(a, b, policy) {
+        @legs_stop_by(done + leg.walk.edges.size, legs.size + 1, walk, a, b)
+      }
+    } by {
+      if @comes_from(a, b, policy) {
+        one_more_leg(self, walk, legs.size, done, done + leg.walk.edges.size, a, b)
+      }
+    }
+
     done += leg.walk.edges.size
     legs.push(leg)
   }
@@ -149,12 +178,27 @@ fn KeyedUnion.longest_leg(self, walk: Walk, first: Size) -> Leg {
     if @comes_from(a, b, policy) { result.is_real(a, b) and @takes_steps(result, walk, first) }
   }
 
+  claim every a: Original, b: Original, policy: Policy {
+    if @comes_from(a, b, policy) {
+      @no_leg_passes(first + result.walk.edges.size, first, walk, a, b)
+    }
+  }
+
   var dead_ends = DeadEnds()
   if @first_leg(walk, first, walk.edges.size, edit dead_ends) is some(leg) { return leg }
 
   // Searching again is cheaper than copying the best leg so far each time that it's beaten.
-  var furthest: Int = first
+  var furthest = first + 1
   for (position, _) in dead_ends { furthest = max(furthest, position) }
+  prove every (position, _) in dead_ends { position <= furthest }
+  prove every a: Original, b: Original, policy: Policy {
+    if @comes_from(a, b, policy) { @no_leg_passes(furthest, first, walk, a, b) }
+  } by {
+    if @comes_from(a, b, policy) {
+      dead_ends_stop_legs(self, walk, first, furthest, dead_ends, a, b, policy)
+    }
+  }
+
   dead_ends.clear()
   @first_leg(walk, first, furthest, edit dead_ends) else panic("the first search got this far")
 }
@@ -175,18 +219,26 @@ fn KeyedUnion.first_leg(
   goal: Size,
   edit dead_ends: DeadEnds,
 ) -> Leg? {
-  proved require @graph.has_walk(walk) and first < walk.edges.size
-  claim if result is some(leg) {
-    0 < leg.walk.edges.size <= walk.edges.size - first and leg.walk.edges.size == goal - first
+  proved require @graph.has_walk(walk) and first < goal <= walk.edges.size
+  proved require @are_closed(dead_ends, walk)
+  claim if result is none {
+    @are_closed(dead_ends, walk) and every source in @graph.edges[walk.edges[first]].data {
+      @leads_to_dead_ends(source, walk, first, dead_ends)
+    }
   }
 
+  claim if result is some(leg) { leg.walk.edges.size == goal - first }
   claim if result is some(leg) {
     every a: Original, b: Original, policy: Policy {
       if @comes_from(a, b, policy) { leg.is_real(a, b) and @takes_steps(leg, walk, first) }
     }
   }
 
-  for source in @graph.edges[walk.edges[first]].data {
+  sources = @graph.edges[walk.edges[first]].data
+  for tried, source in sources {
+    invariant @are_closed(dead_ends, walk)
+    invariant every at in 0..tried { @leads_to_dead_ends(sources[at], walk, first, dead_ends) }
+
     number = @apart.edge_of(source)
     edge = @apart.graph.edges[number]
     for (start, node) in [(edge.from, edge.to), (edge.to, edge.from)] {
@@ -221,7 +273,12 @@ fn KeyedUnion.trail_by(
   goal: Size,
   edit dead_ends: DeadEnds,
 ) -> List<Fork>? {
-  proved require first < walk.edges.size
+  proved require first < goal <= walk.edges.size and @are_closed(dead_ends, walk)
+  claim if result is none {
+    @are_closed(dead_ends, walk) and dead_ends.has((first + 1, entry.node))
+  }
+
+  claim every end in old dead_ends { dead_ends.has(end) }
   claim if result is some(trail) {
     trail.size == goal - first and @is_trail(trail, entry, walk, first)
   }
@@ -231,6 +288,20 @@ fn KeyedUnion.trail_by(
   var trail: List<Fork> = [@fork_at(entry, walk, first + 1)]
   while trail.last() is some(fork) {
     invariant trail.is_empty() or @is_trail(trail, entry, walk, first)
+    invariant trail.size > 0 or dead_ends.has((first + 1, entry.node))
+    invariant every end in old dead_ends { dead_ends.has(end) }
+    invariant @are_closed(dead_ends, walk)
+    invariant every at, stop in trail { @is_ready(stop, walk, first + at + 1) }
+    invariant every at, stop in trail {
+      every passed in 0..stop.untried {
+        exit = @exits[stop.node][passed]
+        if first + at + 1 < walk.edges.size
+            and @plan.new_edges[exit.edge] == walk.edges[first + at + 1] {
+          dead_ends.has((first + at + 2, exit.node))
+            or (at + 1 < trail.size and trail[at + 1].node == exit.node)
+        }
+      }
+    }
 
     position = first + trail.size
     if position == goal { return trail }
@@ -252,6 +323,11 @@ fn KeyedUnion.trail_by(
 
 // Where an exit leads, with the node's exits skipped up to those behind the step at this position.
 fn KeyedUnion.fork_at(self, exit: Neighbor, walk: Walk, position: Size) -> Fork {
+  claim result.edge == exit.edge and result.node == exit.node and @is_ready(result, walk, position)
+  claim position >= walk.edges.size or every passed in 0..result.untried {
+    @plan.new_edges[@exits[exit.node][passed].edge] != walk.edges[position]
+  }
+
   exits = @exits[exit.node]
   ahead = if walk.edges.get(position) is some(step) { @plan.skip_to(step, exits).size } else { 0 }
   Fork { edge: exit.edge, node: exit.node, untried: exits.size - ahead }

@@ -111,7 +111,9 @@ fn MergePlan.sorted_exits<K: Key + Copy + Owned, N: Owned, E: Owned>(
   self,
   original: Graph<N, E>,
 ) -> List<List<Neighbor>> {
-  claim original.has_exits(result)
+  proved require @new_edges.size == original.edges.size
+  claim original.has_exits(result) and original.has_every_exit(result)
+  claim every list in result { @is_by_rank(list) }
 
   var lists = original.exits()
   for edit list in lists { list.sort_by(exit => @rank(exit)) }
@@ -120,6 +122,14 @@ fn MergePlan.sorted_exits<K: Key + Copy + Owned, N: Owned, E: Owned>(
 
 // The new edge that an exit became. Those that were dropped come first.
 fn MergePlan.rank(self, exit: Neighbor) -> Int { @new_edges[exit.edge] else -1 }
+
+spec fn MergePlan.is_by_rank(self, exits: [Neighbor]) -> Bool {
+  every at, exit in exits {
+    exit.edge < @new_edges.size and every earlier in 0..at {
+      exits[earlier].edge < @new_edges.size and @rank(exits[earlier]) <= @rank(exit)
+    }
+  }
+}
 
 // A node's sorted exits, from the first that became this edge, if any did.
 fn MergePlan.skip_to(self, new_edge: Size, exits: [Neighbor]) -> [Neighbor] {
