@@ -190,7 +190,6 @@ fn KeyedUnion.longest_leg(self, walk: Walk, first: Size) -> Leg {
   // Searching again is cheaper than copying the best leg so far each time that it's beaten.
   var furthest = first + 1
   for (position, _) in dead_ends { furthest = max(furthest, position) }
-  prove every (position, _) in dead_ends { position <= furthest }
   prove every a: Original, b: Original, policy: Policy {
     if @comes_from(a, b, policy) { @no_leg_passes(furthest, first, walk, a, b) }
   } by {
@@ -291,17 +290,7 @@ fn KeyedUnion.trail_by(
     invariant trail.size > 0 or dead_ends.has((first + 1, entry.node))
     invariant every end in old dead_ends { dead_ends.has(end) }
     invariant @are_closed(dead_ends, walk)
-    invariant every at, stop in trail { @is_ready(stop, walk, first + at + 1) }
-    invariant every at, stop in trail {
-      every passed in 0..stop.untried {
-        exit = @exits[stop.node][passed]
-        if first + at + 1 < walk.edges.size
-            and @plan.new_edges[exit.edge] == walk.edges[first + at + 1] {
-          dead_ends.has((first + at + 2, exit.node))
-            or (at + 1 < trail.size and trail[at + 1].node == exit.node)
-        }
-      }
-    }
+    invariant @passed_only_dead_ends(trail, walk, first, dead_ends)
 
     position = first + trail.size
     if position == goal { return trail }

@@ -78,6 +78,26 @@ spec fn KeyedUnion.are_closed(self, dead_ends: DeadEnds, walk: Walk) -> Bool {
   }
 }
 
+// Each exit that a fork has tried for its step leads to a dead end, or to the trail's next fork.
+spec fn KeyedUnion.passed_only_dead_ends(
+  self,
+  trail: [Fork],
+  walk: Walk,
+  first: Size,
+  dead_ends: DeadEnds,
+) -> Bool {
+  every at, fork in trail {
+    position = first + at + 1
+    @is_ready(fork, walk, position) and every passed in 0..fork.untried {
+      exit = @exits[fork.node][passed]
+      if position < walk.edges.size and @plan.new_edges[exit.edge] == walk.edges[position] {
+        dead_ends.has((position + 1, exit.node))
+          or (at + 1 < trail.size and trail[at + 1].node == exit.node)
+      }
+    }
+  }
+}
+
 // Each way to follow this edge from the group at `first` leads to a dead end.
 spec fn KeyedUnion.leads_to_dead_ends(
   self,
