@@ -54,7 +54,7 @@ Each construction has a function that predicts its exact size, such as `product_
 
 A translation's time goes by the walk and its result, except that a quotient's searches a group each time that the walk comes to it, and the `Limit` doesn't cover that. A thousand steps between two groups of 50,000 nodes can take gigabytes.
 
-A union by key's translation also searches, unless taking the first merged edge that carries on gets it through the whole walk in one leg. That takes time and memory up to the number of edges merged behind each step, added up over the steps, and the `Limit` doesn't cover it either. It matters when a long walk keeps repeating a heavily merged step: 20,000 steps between two keys, over a chain of 10,000 edges that alternates between them, take seconds and over a gigabyte.
+A union by key's translation also searches, unless taking the first merged edge that carries on gets it through the whole walk in one leg. That takes time and memory up to the number of edges merged behind each step, added up over the steps, and the `Limit` doesn't cover it either. It matters when a long walk keeps repeating a heavily merged step: 20,000 steps between two keys, over a chain of 10,000 edges that alternates between them, take 3 seconds and most of a gigabyte.
 
 ## Parallel edges and self-loops
 | Construction | Parallel edges | Self-loops |
