@@ -1,7 +1,7 @@
 # Notes
 
 ## Open questions
-- **Does a merged edge count once toward the cost of looking ahead, or at each step that it's behind?** Taken as at each step. For given graphs, the cost is then in proportion to the walk's length. But a long walk that keeps repeating a heavily merged step, and needs a change, can cost its length times those edges.
+- **Does a merged edge count once toward the cost of looking ahead, or at each step that it's behind?** Taken as at each step. For given graphs, the cost is then in proportion to the walk's length. But a long walk that keeps repeating a heavily merged step, and has to look ahead, can cost its length times those edges.
 
 ## Rules that must always hold
 1. Every node and edge of a derived graph names what produced it, and that really does produce it.
