@@ -1,7 +1,7 @@
 # Notes
 
 ## Open questions
-- **Does a merged edge count once toward the cost of looking ahead, or at each step that it's behind?** Taken as at each step. For given graphs, the cost is then in proportion to the walk's length. But a long walk that keeps repeating a heavily merged step, and has to look ahead, can cost its length times those edges.
+- **Does "my rules may be asked twice" mean at most twice?** Taken as "more than once". A restricted product asks about a move at most twice, but about a pair again for each move that's tried into it. Remembering the forbidden pairs could take memory by the whole product.
 
 ## Rules that must always hold
 1. Every node and edge of a derived graph names what produced it, and that really does produce it.
@@ -12,10 +12,13 @@
 6. A path that's translated back is a real path in the original, and goes the same way. In a union by key, every leg is a real path in its original, and together they go the way that my walk goes.
 7. A union by key never makes me change more often than my walk needs.
 8. A quotient's translation tells me that a node doesn't exist exactly when my walk is good and its `from` or `to` isn't a node of the original.
+9. A restricted product has every pair and move that my starts can reach by what I allow, each once, and nothing else.
+10. Its predicted size is exact, and it's refused for size, before it's built, exactly when it's over my limit.
+11. A path in it translates to real paths in both originals, which go the same way.
 
 ## Other rules that a user would notice
 - A graph that's exactly at the limit is built.
-- A refused power reports the edges that it had counted when it stopped, which may be fewer than it would have. Every other refusal reports the exact size.
+- A refused power reports the edges that it had counted when it stopped, which may be fewer than it would have. A restricted product stops at the first start or move that takes it over the limit, and reports its counts with that one included. Every other refusal reports the exact size.
 - A power of 0 hops has no edges.
 - Where parallel edges would do equally well, a power's route and `walk_through` take the one that was added first.
 - Merged nodes and edges are numbered in the order that they first appear, and the left graph comes before the right.
@@ -29,4 +32,7 @@
 - A quotient's translation, including `simplify`'s, fails with `NotAWalk` first, then with `NoSuchNode` for `from`, and then for `to`. All three come before any search.
 - In a union by key, each leg in turn goes as far along the walk as any leg that starts at that step could. A jump between two nodes that share a key starts a new leg, even within one original.
 - Of legs that go equally far, the one that's taken has the earlier merged edge at the first step where they differ. If that's the same undirected edge, whose ends share a key, it's followed from its `from` to its `to`.
-- A union by key doesn't look ahead if always taking the first merged edge that carries on gets through the whole walk in one leg. Otherwise it may take time and memory in proportion to the edges merged behind the walk's steps. Other edges don't slow it, and it doesn't grow with the square of the walk's length.
+- A union by key doesn't look ahead if always taking the first merged edge that carries on gets through the whole walk in one leg. Otherwise it may take time and memory in proportion to the edges merged behind the walk's steps, where an edge counts at each step that it's behind. Other edges don't slow it, and it doesn't grow with the square of the walk's length.
+- A restricted product's starts are numbered first, in my order, and a repeat counts once. Then each node in turn tries its moves: in the left alone, in the right alone, and in both, each by the left edge's number and then the right's. Edges and new pairs are numbered as they're found.
+- A restricted product fails first for the first missing node in my starts, left before right, and my rules are asked nothing. Then it fails for the first forbidden start, whose position counts repeats, and only then for its size.
+- The rule for moves is only asked about a move from a reached pair to an allowed one.
