@@ -14,6 +14,8 @@ part parts/walks
 part parts/adjacency
 part parts/limits
 part parts/products
+part parts/move_tables
+part parts/restricted_products
 part parts/line_graphs
 part parts/unions
 part parts/complements

@@ -162,9 +162,14 @@ fn move_edge(from: (Size, Size), to: (Size, Size), move: Move, right_count: Size
 
 // The product's node for a node of each original.
 pub fn Product.node_of(self, left: Int, right: Int) -> Size fails NoSuchNode {
-  if not 0 <= left < @left_count { fail NoSuchNode { node: left } }
-  if not 0 <= right < @right_count { fail NoSuchNode { node: right } }
-  pair_number(left, right, @right_count)
+  pair = real_pair(left, right, @left_count, @right_count)
+  pair_number(pair.left, pair.right, @right_count)
+}
+
+fn real_pair(left: Int, right: Int, left_count: Size, right_count: Size) -> Pair fails NoSuchNode {
+  if not 0 <= left < left_count { fail NoSuchNode { node: left } }
+  if not 0 <= right < right_count { fail NoSuchNode { node: right } }
+  Pair { left, right }
 }
 
 // Splits a walk in the product into its walks in the left and the right original. A step that stays

@@ -1,0 +1,112 @@
+// Generated arguments for a restricted product, and a plain definition of its result.
+import graphops {
+  Counts, Direction, Edge, ForbiddenStart, Limit, Motion, Move, NoSuchNode, Pair, ProductKind,
+  TooLarge, Transition,
+}
+import ./samples { Sample, Sketch, arcs_of }
+
+// The seeds choose which pairs and moves are forbidden.
+pub data Restriction {
+  a: Sketch,
+  b: Sketch,
+  directions: (Direction, Direction),
+  kind: ProductKind,
+  picks: List<(u8, u8)>,
+  pair_seed: u8,
+  move_seed: u8,
+} where picks.size <= 4
+
+pub fn Restriction.left(self) -> Sample { @a.graph(@directions.0) }
+pub fn Restriction.right(self) -> Sample { @b.graph(@directions.1) }
+
+// Real and allowed pairs, which may repeat.
+pub fn Restriction.starts(self) -> List<(Int, Int)> {
+  if @a.node_count == 0 or @b.node_count == 0 { return [] }
+  @picks
+    .map(((left, right)) => (Int(left) % @a.node_count, Int(right) % @b.node_count))
+    .filter(((left, right)) => @allows_pair(Pair { left, right }))
+}
+
+pub fn Restriction.allows_pair(self, pair: Pair) -> Bool {
+  mostly(@pair_seed, [pair.left, pair.right])
+}
+
+pub fn Restriction.allows_move(self, step: Transition) -> Bool {
+  Transition { from, move, to } = step
+  edges = [move.left, move.right].map(motion => if motion is :follows(edge) { edge } else { 99 })
+  mostly(@move_seed, [from.left, from.right, edges[0], edges[1], to.left, to.right])
+}
+
+// True about four times in five.
+fn mostly(seed: u8, numbers: [Int]) -> Bool {
+  var hash = Int(seed) + 1
+  for number in numbers { hash = (hash * hash + 31 * number + 7) % 10_007 }
+  hash % 5 != 0
+}
+
+pub fn Restriction.size(self, limit: Limit) -> Counts fails NoSuchNode | ForbiddenStart | TooLarge {
+  graphops.restricted_product_size(
+    @left(),
+    @right(),
+    @kind,
+    @starts(),
+    limit,
+    pair => @allows_pair(pair),
+    step => @allows_move(step),
+  )
+}
+
+// `history` has the counts after each start and each edge.
+pub data Definition { nodes: List<Pair>, edges: List<Edge<Move>>, history: List<Counts> }
+
+pub fn Restriction.by_definition(self) -> Definition {
+  var nodes = List<Pair>(), edges = List<Edge<Move>>(), history = List<Counts>()
+  for (left, right) in @starts() {
+    nodes.push_unique(Pair { left, right })
+    history.push(Counts { nodes: nodes.size, edges: 0 })
+  }
+
+  var from: Size = 0
+  while from < nodes.size {
+    for step in moves_in_order(@left(), @right(), @kind, nodes[from]) {
+      if not @allows_move(step) or not @allows_pair(step.to) { continue }
+      nodes.push_unique(step.to)
+      to = nodes.find(step.to) else panic("it was just added")
+      edges.push(Edge { from, to, data: step.move })
+      history.push(Counts { nodes: nodes.size, edges: edges.size })
+    }
+
+    from += 1
+  }
+
+  Definition { nodes, edges, history }
+}
+
+fn moves_in_order(left: Sample, right: Sample, kind: ProductKind, from: Pair) -> List<Transition> {
+  // Whether it moves in the left, and in the right.
+  stages: List<(Bool, Bool)> = match kind {
+    :cartesian => [(true, false), (false, true)]
+    :tensor => [(true, true)]
+    :strong => [(true, false), (false, true), (true, true)]
+  }
+
+  var steps = List<Transition>()
+  for (in_left, in_right) in stages {
+    for a in motions(left, from.left, in_left) {
+      for b in motions(right, from.right, in_right) {
+        move = Move { left: a.0, right: b.0 }
+        steps.push(Transition { from, move, to: Pair { left: a.1, right: b.1 } })
+      }
+    }
+  }
+
+  steps
+}
+
+// Each has the node that it ends at.
+fn motions(graph: Sample, node: Size, is_moving: Bool) -> List<(Motion, Size)> {
+  if not is_moving { return [(:stays(node), node)] }
+  arcs_of(graph)
+    .filter(((from, _, _)) => from == node)
+    .map(((_, to, edge)) => (Motion.follows(edge), to))
+}
