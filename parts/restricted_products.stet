@@ -3,6 +3,13 @@
 
 part of graphops
 
+pub type RestrictedProduct {
+  pub readonly graph: Graph<Pair, Move>,
+  numbers: Map<Pair, Size>,
+  left_count: Size,
+  right_count: Size,
+}
+
 // The rule for pairs forbids the start at this position in the caller's list.
 pub data ForbiddenStart { position: Size }
 
@@ -21,22 +28,62 @@ pub fn restricted_product_size<A: Owned, E: Owned, B: Owned, F: Owned>(
   allows_pair: fn(Pair) -> Bool = any_pair,
   allows_move: fn(Transition) -> Bool = any_move,
 ) -> Counts fails NoSuchNode | ForbiddenStart | TooLarge {
-  pairs = start_pairs(starts, left.nodes.size, right.nodes.size)
-  if pairs.find_where(pair => not allows_pair(pair)) is some(position) {
-    fail ForbiddenStart { position }
-  }
-
+  pairs = start_pairs(starts, left.nodes.size, right.nodes.size, allows_pair)
   moves = MoveTable.of(left, right, kind)
   survey(moves, pairs, step => allows_pair(step.to) and allows_move(step), limit).counts()
+}
+
+// Builds the directed graph of the starts, and of the allowed pairs and moves that they reach. The
+// starts are numbered first, and the rest in the order that a breadth-first search finds them.
+//
+// The originals may differ in direction. Each way to follow an edge is a move of its own, and a
+// self-loop has just one.
+//
+// A rule may be asked the same thing again, and has to give the same answer. The search stops once
+// it's over the limit, so a refusal only has the counts so far.
+pub fn restricted_product<A: Owned, E: Owned, B: Owned, F: Owned>(
+  left: Graph<A, E>,
+  right: Graph<B, F>,
+  kind: ProductKind,
+  starts: [(Int, Int)],
+  limit: Limit,
+  allows_pair: fn(Pair) -> Bool = any_pair,
+  allows_move: fn(Transition) -> Bool = any_move,
+) -> RestrictedProduct fails NoSuchNode | ForbiddenStart | TooLarge {
+  pairs = start_pairs(starts, left.nodes.size, right.nodes.size, allows_pair)
+  moves = MoveTable.of(left, right, kind)
+  found = survey(moves, pairs, step => allows_pair(step.to) and allows_move(step), limit)
+  graph = found.build(moves, step => allows_pair(step.to) and allows_move(step))
+  RestrictedProduct {
+    graph,
+    numbers: found.numbers,
+    left_count: left.nodes.size,
+    right_count: right.nodes.size,
+  }
+}
+
+// The node for a node of each original, or none if that pair wasn't reached.
+pub fn RestrictedProduct.node_of(self, left: Int, right: Int) -> Size? fails NoSuchNode {
+  @numbers.get(real_pair(left, right, @left_count, @right_count))
 }
 
 // The rules that allow everything.
 pub fn any_pair(_pair: Pair) -> Bool { true }
 pub fn any_move(_step: Transition) -> Bool { true }
 
-fn start_pairs(starts: [(Int, Int)], left_count: Size, right_count: Size) -> List<Pair> {
+// The rule isn't asked until every start is known to be real.
+fn start_pairs(
+  starts: [(Int, Int)],
+  left_count: Size,
+  right_count: Size,
+  allows_pair: fn(Pair) -> Bool,
+) -> List<Pair> fails NoSuchNode | ForbiddenStart {
   var pairs = List<Pair>()
   for (left, right) in starts { pairs.push(real_pair(left, right, left_count, right_count)) }
+  for position, pair in pairs {
+    if not allows_pair(pair) { fail ForbiddenStart { position } }
+  }
+
   pairs
 }
 
@@ -76,4 +123,19 @@ fn survey(moves: MoveTable, starts: [Pair], allows: fn(Transition) -> Bool, limi
   }
 
   found
+}
+
+// Tries the same moves again, and this time keeps them.
+fn Survey.build(self, moves: MoveTable, allows: fn(Transition) -> Bool) -> Graph<Pair, Move> {
+  var graph = Graph<Pair, Move>.new(:directed, @pairs)
+  for node, from in @pairs {
+    for at in 0..moves.count(from) {
+      step = moves.get(from, at)
+      if not allows(step) { continue }
+      to = @numbers.get(step.to) else panic("a rule has changed its answer")
+      graph.join(node, to, step.move)
+    }
+  }
+
+  graph
 }

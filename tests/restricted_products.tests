@@ -1,6 +1,6 @@
 import graphops {
-  Counts, ForbiddenStart, Graph, Limit, NoSuchNode, Pair, TooLarge, Transition,
-  restricted_product_size,
+  Counts, ForbiddenStart, Graph, Limit, Motion, NoSuchNode, Pair, ProductKind, RestrictedProduct,
+  TooLarge, Transition, restricted_product, restricted_product_size,
 }
 import ./restrictions { Restriction }
 import ./samples { Sample, chain, roomy, sample }
@@ -37,6 +37,18 @@ fn toll_size(limit: Limit) -> Counts {
   )
 }
 
+fn toll_trips(limit: Limit) -> RestrictedProduct {
+  (left, right) = (roads(), one_toll())
+  restricted_product(
+    left,
+    right,
+    :tensor,
+    [(0, 0)],
+    limit,
+    allows_move: step => has_same_data(left, right, step),
+  )
+}
+
 // A corridor from 0 to 2, with a siding in the middle.
 fn junction() -> Sample { sample(:undirected, 4, [(0, 1), (1, 2), (1, 3)]) }
 
@@ -50,44 +62,172 @@ fn robots_size(floor: Sample, starts: [(Int, Int)], limit: Limit) -> Counts {
   restricted_product_size(floor, floor, :strong, starts, limit, are_apart, shares_no_edge)
 }
 
+fn robots(floor: Sample, starts: [(Int, Int)], limit: Limit) -> RestrictedProduct {
+  restricted_product(floor, floor, :strong, starts, limit, are_apart, shares_no_edge)
+}
+
 fn star(leaves: Size) -> Sample {
   sample(:undirected, leaves + 1, List.filled_by(leaves, at => (0, at + 1)))
 }
 
+fn pairs_of(pairs: RestrictedProduct) -> List<(Size, Size)> {
+  pairs.graph.nodes.map(pair => (pair.left, pair.right))
+}
+
+// Each move's two nodes, and then the edge that it follows in the left and in the right.
+fn moves_of(pairs: RestrictedProduct) -> Text {
+  pairs.graph.edges
+    .map(edge => "{edge.from}→{edge.to} [{spell(edge.data.left)}, {spell(edge.data.right)}]")
+    .join(", ")
+}
+
+fn spell(motion: Motion) -> Text {
+  if motion is :follows(edge) { "{edge}" } else { "stays" }
+}
+
+test "an undirected map pairs with a directed automaton" {
+  trips = toll_trips(roomy)
+  expect trips.graph.direction is :directed
+  expect pairs_of(trips) == [(0, 0), (1, 1), (2, 0), (3, 1)]
+  expect moves_of(trips) == "0→1 [0, 1], 0→2 [2, 0], 2→1 [1, 1], 2→0 [2, 0], 2→3 [3, 1]"
+  expect trips.node_of(3, 1) == 3
+  expect trips.node_of(2, 1) is none
+  expect trips.node_of(0, 2) fails NoSuchNode { node: 2 }
+  expect trips.node_of(4, -1) fails NoSuchNode { node: 4 }
+}
+
 test "only what's reached counts toward the limit" {
-  expect toll_size(Limit { nodes: 4, edges: 5 }) == Counts { nodes: 4, edges: 5 }
+  exact = Limit { nodes: 4, edges: 5 }
+  needed = Counts { nodes: 4, edges: 5 }
+  expect toll_size(exact) == needed and toll_trips(exact).graph.counts() == needed
   limit = each(Limit { nodes: 3, edges: 5 }, Limit { nodes: 4, edges: 4 })
-  expect toll_size(limit) fails TooLarge { needed: Counts { nodes: 4, edges: 5 }, limit }
+  expect toll_size(limit) fails TooLarge { needed, limit }
+  expect toll_trips(limit) fails TooLarge { needed, limit }
 }
 
-test "a missing node is reported first, and then a forbidden start, whatever the limit" {
-  expect robots_size(junction(), [(0, 2), (0, 2), (1, 1), (3, 3)], no_room) fails ForbiddenStart {
-    position: 2,
+test "two robots can swap ends only if there's a siding" {
+  both = robots(junction(), [(0, 2)], roomy)
+  expect both.graph.counts() == Counts { nodes: 12, edges: 36 }
+  expect both.node_of(2, 0) == 11
+  network = both.graph.network() else panic("it's small")
+  expect network.shortest_path(0, 11, List.filled(36, u32(1)))?.cost == 4
+
+  stuck = robots(chain(:undirected, 2), [(0, 2)], roomy)
+  expect pairs_of(stuck) == [(0, 2), (1, 2), (0, 1)]
+  expect stuck.graph.edges.size == 6
+  expect stuck.node_of(2, 0) is none
+}
+
+test "each parallel edge makes its own moves, and a self-loop makes one" {
+  left = sample(:undirected, 2, [(0, 1), (1, 0), (1, 1)])
+  right = sample(:undirected, 1, [(0, 0)])
+  singles = [
+    "0→1 [0, stays], 0→1 [1, stays], 0→0 [stays, 0]",
+    "1→0 [0, stays], 1→0 [1, stays], 1→1 [2, stays], 1→1 [stays, 0]",
+  ]
+  doubles = ["0→1 [0, 0], 0→1 [1, 0]", "1→0 [0, 0], 1→0 [1, 0], 1→1 [2, 0]"]
+
+  kind = each(ProductKind.all)
+  pairs = restricted_product(left, right, kind, [(0, 0)], roomy)
+  expect pairs_of(pairs) == [(0, 0), (1, 0)]
+  expect moves_of(pairs) == match kind {
+    :cartesian => "{singles[0]}, {singles[1]}"
+    :tensor => "{doubles[0]}, {doubles[1]}"
+    :strong => "{singles[0]}, {doubles[0]}, {singles[1]}, {doubles[1]}"
   }
-
-  expect robots_size(junction(), [(1, 1), (0, 7), (9, 0)], no_room) fails NoSuchNode { node: 7 }
-  expect robots_size(junction(), [(-1, 7)], no_room) fails NoSuchNode { node: -1 }
 }
+
+fn uphill(starts: [(Int, Int)], limit: Limit) -> RestrictedProduct {
+  restricted_product(
+    chain(:undirected, 2),
+    chain(:undirected, 0),
+    :cartesian,
+    starts,
+    limit,
+    allows_move: step => step.to.left > step.from.left,
+  )
+}
+
+test "a move may be allowed one way only" {
+  pairs = uphill([(1, 0)], roomy)
+  expect pairs_of(pairs) == [(1, 0), (2, 0)]
+  expect moves_of(pairs) == "0→1 [1, stays]"
+}
+
+test "the starts are numbered first, and a repeat counts once" {
+  pairs = uphill([(2, 0), (0, 0), (2, 0)], roomy)
+  expect pairs_of(pairs) == [(2, 0), (0, 0), (1, 0)]
+  expect moves_of(pairs) == "1→2 [0, stays], 2→0 [1, stays]"
+}
+
+test "with no starts, the graph is empty" {
+  expect uphill([], no_room).graph.counts() == Counts { nodes: 0, edges: 0 }
+}
+
+test "a missing node is reported before a forbidden start, whatever the limit" {
+  (starts, node) = each(([(1, 1), (0, 7), (9, 0)][..], 7), ([(-1, 7)][..], -1))
+  expect robots_size(junction(), starts, no_room) fails NoSuchNode { node }
+  expect robots(junction(), starts, no_room) fails NoSuchNode { node }
+}
+
+test "the first forbidden start is reported, whatever the limit" {
+  starts = [(0, 2), (0, 2), (1, 1), (3, 3)]
+  expect robots_size(junction(), starts, no_room) fails ForbiddenStart { position: 2 }
+  expect robots(junction(), starts, no_room) fails ForbiddenStart { position: 2 }
+}
+
+fn unasked() -> Bool { panic("a rule was asked") }
 
 test "the rules aren't asked about starts that have a missing node" {
+  (left, right) = (chain(:directed, 2), chain(:directed, 1))
   (starts, node) = each(([(0, 0), (3, 0)], 3), ([(0, 0), (2, 2)], 2))
   expect restricted_product_size(
-    chain(:directed, 2),
-    chain(:directed, 1),
+    left,
+    right,
     :strong,
     starts,
     roomy,
-    _ => panic("asked about a pair"),
-    _ => panic("asked about a move"),
+    _ => unasked(),
   ) fails NoSuchNode { node }
+  expect restricted_product(left, right, :strong, starts, roomy, _ => unasked()) fails NoSuchNode {
+    node,
+  }
+}
+
+test "the rule for moves only sees allowed pairs, and is asked at most twice about a move" {
+  var asked = Map<Transition, Int>()
+  _ = restricted_product(junction(), junction(), :strong, [(0, 2)], roomy, are_apart, step => {
+    asked.increment(step)
+    shares_no_edge(step)
+  })
+
+  expect asked.size > 36
+  expect asked.all((step, times) => are_apart(step.from) and are_apart(step.to) and times <= 2)
 }
 
 test "a refusal stops partway through one pair's moves" {
   hub = star(100_000)
   limit = Limit { nodes: 1000, edges: 1000 }
+  needed = Counts { nodes: 1001, edges: 1000 }
   expect restricted_product_size(hub, hub, :tensor, [(0, 0)], limit) fails TooLarge {
-    needed: Counts { nodes: 1001, edges: 1000 },
+    needed,
     limit,
+  }
+
+  expect restricted_product(hub, hub, :tensor, [(0, 0)], limit) fails TooLarge { needed, limit }
+}
+
+test "a restricted product matches its definition, and finds each of its pairs" (
+  given: Restriction,
+) {
+  pairs = given.build(roomy)
+  expected = given.by_definition()
+  expect pairs.graph.direction is :directed
+  expect pairs.graph.nodes == expected.nodes and pairs.graph.edges == expected.edges
+  for left in 0..given.a.node_count {
+    for right in 0..given.b.node_count {
+      expect pairs.node_of(left, right) == expected.nodes.find(Pair { left, right })
+    }
   }
 }
 
@@ -98,9 +238,8 @@ test "the size is the definition's, and a refusal has the first counts that were
 ) {
   expected = given.by_definition()
   size = Counts { nodes: expected.nodes.size, edges: expected.edges.size }
-  expect given.size(Limit { nodes: expected.nodes.size, edges: expected.edges.size }) == size
-
   for limit in [
+    Limit { nodes: expected.nodes.size, edges: expected.edges.size },
     Limit { ..roomy, nodes: max(expected.nodes.size - 1, 0) },
     Limit { ..roomy, edges: max(expected.edges.size - 1, 0) },
     Limit { nodes: Int(most_nodes) % 16, edges: Int(most_edges) % 64 },
@@ -108,8 +247,9 @@ test "the size is the definition's, and a refusal has the first counts that were
     over = expected.history.first_where(it => it.nodes > limit.nodes or it.edges > limit.edges)
     if over is some(needed) {
       expect given.size(limit) fails TooLarge { needed, limit }
+      expect given.build(limit) fails TooLarge { needed, limit }
     } else {
-      expect given.size(limit) == size
+      expect given.size(limit) == size and given.build(limit).graph.counts() == size
     }
   }
 }

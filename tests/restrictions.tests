@@ -1,7 +1,7 @@
 // Generated arguments for a restricted product, and a plain definition of its result.
 import graphops {
   Counts, Direction, Edge, ForbiddenStart, Limit, Motion, Move, NoSuchNode, Pair, ProductKind,
-  TooLarge, Transition,
+  RestrictedProduct, TooLarge, Transition,
 }
 import ./samples { Sample, Sketch, arcs_of }
 
@@ -46,6 +46,19 @@ fn mostly(seed: u8, numbers: [Int]) -> Bool {
 
 pub fn Restriction.size(self, limit: Limit) -> Counts fails NoSuchNode | ForbiddenStart | TooLarge {
   graphops.restricted_product_size(
+    @left(),
+    @right(),
+    @kind,
+    @starts(),
+    limit,
+    pair => @allows_pair(pair),
+    step => @allows_move(step),
+  )
+}
+
+pub fn Restriction.build(self, limit: Limit) -> RestrictedProduct
+    fails NoSuchNode | ForbiddenStart | TooLarge {
+  graphops.restricted_product(
     @left(),
     @right(),
     @kind,
