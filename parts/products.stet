@@ -181,33 +181,44 @@ pub fn Product.translate(self, walk: Walk) -> (Walk, Walk) fails NotAWalk {
       if @comes_from(a, b) {
         a.has_walk(result.0)
           and b.has_walk(result.1)
-          and @graph.nodes[walk.nodes[0]]
-            == Pair { left: result.0.nodes[0], right: result.1.nodes[0] }
-          and @graph.nodes[walk.end()] == Pair { left: result.0.end(), right: result.1.end() }
+          and has_same_ends(@graph, walk, result.0, result.1)
       }
     }
   }
 
-  // Each takes the edges that the walk's moves follow in its original, in order.
+  claim if succeeds { has_same_edges(@graph, walk, result.0, result.1) }
+
+  split_walk(@graph, walk)
+}
+
+fn split_walk(graph: Graph<Pair, Move>, walk: Walk) -> (Walk, Walk) fails NotAWalk {
+  claim succeeds == graph.has_walk(walk)
   claim if succeeds {
-    result.0.edges == walk.edges.filter_map(edge => @graph.edges[edge].data.left.edge())
-      and result.1.edges == walk.edges.filter_map(edge => @graph.edges[edge].data.right.edge())
+    every a: Original, b: Original {
+      if is_part_of_product(graph, a, b) {
+        a.has_walk(result.0)
+          and b.has_walk(result.1)
+          and has_same_ends(graph, walk, result.0, result.1)
+      }
+    }
   }
 
-  @graph.check_walk(walk)
-  start = @graph.nodes[walk.nodes[0]]
+  claim if succeeds { has_same_edges(graph, walk, result.0, result.1) }
+
+  graph.check_walk(walk)
+  start = graph.nodes[walk.nodes[0]]
   var left = Walk.at(start.left), right = Walk.at(start.right)
   for at, number in walk.edges {
     invariant every a: Original, b: Original {
-      if @comes_from(a, b) {
+      if is_part_of_product(graph, a, b) {
         a.has_walk(left)
           and b.has_walk(right)
-          and @graph.nodes[walk.nodes[at]] == Pair { left: left.end(), right: right.end() }
+          and graph.nodes[walk.nodes[at]] == Pair { left: left.end(), right: right.end() }
       }
     }
 
-    move = @graph.edges[number].data
-    pair = @graph.nodes[walk.nodes[at + 1]]
+    move = graph.edges[number].data
+    pair = graph.nodes[walk.nodes[at + 1]]
     if move.left is :follows(edge) { left.step(edge, pair.left) }
     if move.right is :follows(edge) { right.step(edge, pair.right) }
   }
@@ -215,22 +226,49 @@ pub fn Product.translate(self, walk: Walk) -> (Walk, Walk) fails NotAWalk {
   (left, right)
 }
 
-// Each node is a pair of real nodes, and each edge does in both originals what its origin says.
 pub spec fn Product.comes_from<A: Owned, E: Owned, B: Owned, F: Owned>(
   self,
   left: Graph<A, E>,
   right: Graph<B, F>,
 ) -> Bool {
-  pairs = @graph.nodes
   @graph.direction == left.direction
     and @graph.direction == right.direction
+    and is_part_of_product(@graph, left, right)
+}
+
+// Each node is a pair of real nodes, and each edge does in both originals what its origin says. If
+// an edge can be followed backward, so can theirs.
+pub spec fn is_part_of_product<A: Owned, E: Owned, B: Owned, F: Owned>(
+  graph: Graph<Pair, Move>,
+  left: Graph<A, E>,
+  right: Graph<B, F>,
+) -> Bool {
+  pairs = graph.nodes
+  (graph.direction is :directed
+      or (left.direction is :undirected and right.direction is :undirected))
     and (every pair in pairs {
       pair.left < left.nodes.size and pair.right < right.nodes.size
     })
-    and every edge in @graph.edges {
+    and every edge in graph.edges {
       left.has_motion(edge.data.left, pairs[edge.from].left, pairs[edge.to].left)
         and right.has_motion(edge.data.right, pairs[edge.from].right, pairs[edge.to].right)
     }
+}
+
+// The two walks start and end at the pairs that a product's walk does.
+pub spec fn has_same_ends(graph: Graph<Pair, Move>, walk: Walk, left: Walk, right: Walk) -> Bool {
+  require graph.has_walk(walk)
+
+  graph.nodes[walk.nodes[0]] == Pair { left: left.nodes[0], right: right.nodes[0] }
+    and graph.nodes[walk.end()] == Pair { left: left.end(), right: right.end() }
+}
+
+// Each takes the edges that the walk's moves follow in its original, in order.
+pub spec fn has_same_edges(graph: Graph<Pair, Move>, walk: Walk, left: Walk, right: Walk) -> Bool {
+  require graph.has_walk(walk)
+
+  left.edges == walk.edges.filter_map(edge => graph.edges[edge].data.left.edge())
+    and right.edges == walk.edges.filter_map(edge => graph.edges[edge].data.right.edge())
 }
 
 spec fn Motion.edge(self) -> Size? {

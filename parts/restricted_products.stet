@@ -67,6 +67,24 @@ pub fn RestrictedProduct.node_of(self, left: Int, right: Int) -> Size? fails NoS
   @numbers.get(real_pair(left, right, @left_count, @right_count))
 }
 
+// Splits a walk into its walks in the left and the right original, as a whole product does.
+pub fn RestrictedProduct.translate(self, walk: Walk) -> (Walk, Walk) fails NotAWalk {
+  claim succeeds == @graph.has_walk(walk)
+  claim if succeeds {
+    every a: Original, b: Original {
+      if is_part_of_product(@graph, a, b) {
+        a.has_walk(result.0)
+          and b.has_walk(result.1)
+          and has_same_ends(@graph, walk, result.0, result.1)
+      }
+    }
+  }
+
+  claim if succeeds { has_same_edges(@graph, walk, result.0, result.1) }
+
+  split_walk(@graph, walk)
+}
+
 // The rules that allow everything.
 pub fn any_pair(_pair: Pair) -> Bool { true }
 pub fn any_move(_step: Transition) -> Bool { true }

@@ -1,9 +1,9 @@
 import graphops {
-  Counts, ForbiddenStart, Graph, Limit, Motion, NoSuchNode, Pair, ProductKind, RestrictedProduct,
-  TooLarge, Transition, restricted_product, restricted_product_size,
+  Counts, ForbiddenStart, Graph, Limit, Motion, NoSuchNode, NotAWalk, Pair, ProductKind,
+  RestrictedProduct, TooLarge, Transition, Walk, restricted_product, restricted_product_size,
 }
 import ./restrictions { Restriction }
-import ./samples { Sample, chain, roomy, sample }
+import ./samples { Sample, chain, is_walk, roomy, sample, wander }
 
 const no_room = Limit { nodes: 0, edges: 0 }
 
@@ -94,6 +94,13 @@ test "an undirected map pairs with a directed automaton" {
   expect trips.node_of(2, 1) is none
   expect trips.node_of(0, 2) fails NoSuchNode { node: 2 }
   expect trips.node_of(4, -1) fails NoSuchNode { node: 4 }
+}
+
+test "a trip translates to the roads and to the automaton, but not backward" {
+  trips = toll_trips(roomy)
+  expect trips.translate(trips.graph.walk_through([0, 2, 3]))
+    == (Walk { nodes: [0, 2, 3], edges: [2, 3] }, Walk { nodes: [0, 0, 1], edges: [0, 1] })
+  expect trips.translate(Walk { nodes: [1, 0], edges: [0] }) fails NotAWalk { position: 1 }
 }
 
 test "only what's reached counts toward the limit" {
@@ -252,4 +259,24 @@ test "the size is the definition's, and a refusal has the first counts that were
       expect given.size(limit) == size and given.build(limit).graph.counts() == size
     }
   }
+}
+
+test "a walk in a restricted product is a walk in each original" (
+  given: Restriction,
+  choices: List<u8>,
+) {
+  pairs = given.build(roomy)
+  walk = wander(pairs.graph, choices) else return
+  (left, right) = pairs.translate(walk)
+  expect is_walk(given.left(), left) and is_walk(given.right(), right)
+  expect pairs.node_of(left.nodes[0], right.nodes[0]) == walk.nodes[0]
+  expect pairs.node_of(left.end(), right.end()) == walk.end()
+
+  moves = walk.edges.map(edge => pairs.graph.edges[edge].data)
+  expect left.edges == moves.filter_map(move => followed(move.left))
+  expect right.edges == moves.filter_map(move => followed(move.right))
+}
+
+fn followed(motion: Motion) -> Size? {
+  if motion is :follows(edge) { edge } else { none }
 }

@@ -1,4 +1,5 @@
 import graphops { Direction, Graph, NotAWalk, Policy, ProductKind, Walk }
+import ./restrictions { Restriction }
 import ./samples { Hops, Sketch, arcs_of, roomy, wander }
 
 // Replaces one of a walk's nodes or edges, perhaps with one that the graph doesn't have.
@@ -58,6 +59,15 @@ test "a product refuses a walk at its first wrong step" (
   slip: Slip,
 ) {
   pairs = graphops.product(a.graph(direction), b.graph(direction), kind, roomy)
+  (walk, position) = wrong_walk(pairs.graph, slip) else return
+  expect pairs.translate(walk) fails NotAWalk { position }
+}
+
+test "a restricted product refuses a walk at its first wrong step" (
+  given: Restriction,
+  slip: Slip,
+) {
+  pairs = given.build(roomy)
   (walk, position) = wrong_walk(pairs.graph, slip) else return
   expect pairs.translate(walk) fails NotAWalk { position }
 }
