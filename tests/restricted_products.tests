@@ -224,9 +224,7 @@ test "a refusal stops partway through one pair's moves" {
   expect restricted_product(hub, hub, :tensor, [(0, 0)], limit) fails TooLarge { needed, limit }
 }
 
-test "a restricted product matches its definition, and finds each of its pairs" (
-  given: Restriction,
-) {
+fn check_graph(given: Restriction) {
   pairs = given.build(roomy)
   expected = given.by_definition()
   expect pairs.graph.direction is :directed
@@ -238,11 +236,8 @@ test "a restricted product matches its definition, and finds each of its pairs" 
   }
 }
 
-test "the size is the definition's, and a refusal has the first counts that were over" (
-  given: Restriction,
-  most_nodes: u8,
-  most_edges: u8,
-) {
+// A refusal has the first counts that were over.
+fn check_size(given: Restriction, most_nodes: u8, most_edges: u8) {
   expected = given.by_definition()
   size = Counts { nodes: expected.nodes.size, edges: expected.edges.size }
   for limit in [
@@ -261,10 +256,7 @@ test "the size is the definition's, and a refusal has the first counts that were
   }
 }
 
-test "a walk in a restricted product is a walk in each original" (
-  given: Restriction,
-  choices: List<u8>,
-) {
+fn check_walk(given: Restriction, choices: [u8]) {
   pairs = given.build(roomy)
   walk = wander(pairs.graph, choices) else return
   (left, right) = pairs.translate(walk)
@@ -279,4 +271,38 @@ test "a walk in a restricted product is a walk in each original" (
 
 fn followed(motion: Motion) -> Size? {
   if motion is :follows(edge) { edge } else { none }
+}
+
+test "a restricted product matches its definition, and finds each of its pairs" (
+  given: Restriction,
+  seed: u64,
+) {
+  check_graph(given)
+  check_graph(Restriction.busy(seed))
+}
+
+test "a restricted product and its prediction are refused exactly when they're over the limit" (
+  given: Restriction,
+  seed: u64,
+  most_nodes: u8,
+  most_edges: u8,
+) {
+  check_size(given, most_nodes, most_edges)
+  check_size(Restriction.busy(seed), most_nodes, most_edges)
+}
+
+test "a walk in a restricted product is a walk in each original" (
+  given: Restriction,
+  seed: u64,
+  choices: List<u8>,
+) {
+  check_walk(given, choices)
+  check_walk(Restriction.busy(seed), choices)
+}
+
+test "busy restrictions often reach many pairs, and often leave many out" {
+  givens = List.filled_by(100, seed => Restriction.busy(u64(seed)))
+  sizes = givens.map(given => (given.size(roomy).nodes, given.a.node_count * given.b.node_count))
+  expect sizes.count(((reached, _)) => reached >= 10) >= 30
+  expect sizes.count(((reached, all)) => 1 < reached <= all / 2) >= 15
 }

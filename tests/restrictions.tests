@@ -3,6 +3,7 @@ import graphops {
   Counts, Direction, Edge, ForbiddenStart, Limit, Motion, Move, NoSuchNode, Pair, ProductKind,
   RestrictedProduct, TooLarge, Transition,
 }
+import random
 import ./samples { Sample, Sketch, arcs_of }
 
 // The seeds choose which pairs and moves are forbidden.
@@ -15,6 +16,24 @@ pub data Restriction {
   pair_seed: u8,
   move_seed: u8,
 } where picks.size <= 4
+
+// Generated values lean so small that a search seldom gets far. These have well-joined graphs.
+pub fn Restriction.busy(seed: u64) -> Restriction {
+  var rng = random.new(seed)
+  Restriction {
+    a: Sketch { node_count: 3 + rng.below(4), edges: byte_pairs(edit rng, 5 + rng.below(8)) },
+    b: Sketch { node_count: 3 + rng.below(4), edges: byte_pairs(edit rng, 5 + rng.below(8)) },
+    directions: (Direction.all[rng.below(2)], Direction.all[rng.below(2)]),
+    kind: ProductKind.all[rng.below(3)],
+    picks: byte_pairs(edit rng, 1 + rng.below(4)),
+    pair_seed: u8(rng.below(256)),
+    move_seed: u8(rng.below(256)),
+  }
+}
+
+fn byte_pairs(edit rng: random.Rng, count: Size) -> List<(u8, u8)> {
+  List.filled_by(count, _ => (u8(rng.below(256)), u8(rng.below(256))))
+}
 
 pub fn Restriction.left(self) -> Sample { @a.graph(@directions.0) }
 pub fn Restriction.right(self) -> Sample { @b.graph(@directions.1) }
