@@ -27,3 +27,5 @@ part parts/networks
 part proofs/merge_lemmas
 part proofs/search_lemmas
 part proofs/leg_lemmas
+part proofs/move_lemmas
+part proofs/reach_lemmas

@@ -1,6 +1,9 @@
 // A function that takes a closure is only proved for the closures that it's given. Here a node's
 // key is looked up by its number and its data, which covers every function of those two.
-import ./graphops { Graph, KeyedUnion, Leg, Limit, Policy, Quotient, Walk }
+import ./graphops {
+  Graph, KeyedUnion, Leg, Limit, Pair, Policy, ProductKind, Quotient, RestrictedProduct, Transition,
+  Walk,
+}
 
 pub type KeyTable = Map<(Size, Int), Int>
 
@@ -26,6 +29,28 @@ pub fn union_by_table(
     (number, data) => keys.get((number, data)) else 0,
     policy,
     limit,
+  )
+}
+
+// Two graphs have only so many pairs and moves, so these sets cover every rule.
+pub data Allowed { pairs: Set<Pair>, moves: Set<Transition> }
+
+pub fn product_by_sets(
+  left: Graph<Int, Int>,
+  right: Graph<Int, Int>,
+  kind: ProductKind,
+  starts: [(Int, Int)],
+  limit: Limit,
+  allowed: Allowed,
+) -> RestrictedProduct {
+  graphops.restricted_product(
+    left,
+    right,
+    kind,
+    starts,
+    limit,
+    pair => allowed.pairs.has(pair),
+    step => allowed.moves.has(step),
   )
 }
 
@@ -58,4 +83,18 @@ pub fn legs_behind_union(
   }
 
   union_by_table(left, right, keys, policy, limit).translate(walk)
+}
+
+pub fn walks_behind_restricted_product(
+  left: Graph<Int, Int>,
+  right: Graph<Int, Int>,
+  kind: ProductKind,
+  starts: [(Int, Int)],
+  limit: Limit,
+  allowed: Allowed,
+  walk: Walk,
+) -> (Walk, Walk) {
+  claim if succeeds { left.has_walk(result.0) and right.has_walk(result.1) }
+
+  product_by_sets(left, right, kind, starts, limit, allowed).translate(walk)
 }

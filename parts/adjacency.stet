@@ -39,9 +39,14 @@ data Neighbor { node: Size, edge: Size }
 // For each node, every edge that leaves it, in order, and where that leads.
 fn Graph.exits(self) -> List<List<Neighbor>> {
   claim @has_neighbors(result) and @has_every_exit(result)
+  claim every list in result { is_by_edge(list) }
 
   var lists = List.filled(@nodes.size, List<Neighbor>())
   for number, edge in @edges {
+    invariant every list in lists {
+      is_by_edge(list) and every exit in list { exit.edge < number }
+    }
+
     lists[edge.from].push(Neighbor { node: edge.to, edge: number })
     if edge.is_two_way(@direction) {
       lists[edge.to].push(Neighbor { node: edge.from, edge: number })
@@ -100,6 +105,12 @@ spec fn lists_edge(lists: [List<Neighbor>], from: Size, to: Size, direction: Dir
     and if from != to {
       leads_to(lists[from], to) and (direction is :directed or leads_to(lists[to], from))
     }
+}
+
+spec fn is_by_edge(exits: [Neighbor]) -> Bool {
+  every at, exit in exits {
+    every earlier in 0..at { exits[earlier].edge < exit.edge }
+  }
 }
 
 spec fn is_by_node(exits: [Neighbor]) -> Bool {

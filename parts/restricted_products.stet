@@ -29,8 +29,7 @@ pub fn restricted_product_size<A: Owned, E: Owned, B: Owned, F: Owned>(
   allows_move: fn(Transition) -> Bool = any_move,
 ) -> Counts fails NoSuchNode | ForbiddenStart | TooLarge {
   pairs = start_pairs(starts, left.nodes.size, right.nodes.size, allows_pair)
-  moves = MoveTable.of(left, right, kind)
-  survey(moves, pairs, step => allows_pair(step.to) and allows_move(step), limit).counts()
+  survey_by_rules(MoveTable.of(left, right, kind), pairs, limit, allows_pair, allows_move).counts()
 }
 
 // Builds the directed graph of the starts, and of the allowed pairs and moves that they reach. The
@@ -50,10 +49,63 @@ pub fn restricted_product<A: Owned, E: Owned, B: Owned, F: Owned>(
   allows_pair: fn(Pair) -> Bool = any_pair,
   allows_move: fn(Transition) -> Bool = any_move,
 ) -> RestrictedProduct fails NoSuchNode | ForbiddenStart | TooLarge {
+  claim if succeeds {
+    result.graph.direction is :directed and is_part_of_product(result.graph, left, right)
+  }
+
+  claim if succeeds {
+    has_all_reached(result.graph, left, right, kind, starts, allows_pair, allows_move)
+      and has_only_reached(result.graph, left, right, kind, starts, allows_pair, allows_move)
+  }
+
+  claim if succeeds { result.graph.is_within(limit) }
+  claim if succeeds {
+    result.graph.counts()
+      == restricted_product_size(left, right, kind, starts, limit, allows_pair, allows_move)
+  }
+
+  claim if restricted_product_size(
+    left, right, kind, starts, limit, allows_pair, allows_move,
+  ) returns _ {
+    succeeds
+  }
+
+  // Any graph with all that's reached is at least as large as a refusal says.
+  claim if fails TooLarge(refusal) {
+    refusal.limit == limit and not limit.allows(refusal.needed) and every whole: Graph<Pair, Move> {
+      if has_all_reached(whole, left, right, kind, starts, allows_pair, allows_move) {
+        refusal.needed.nodes <= whole.nodes.size and refusal.needed.edges <= whole.edges.size
+      }
+    }
+  }
+
+  claim (fails NoSuchNode) == any (a, b) in starts { not left.has_node(a) or not right.has_node(b) }
+  claim (fails ForbiddenStart)
+    == (not (fails NoSuchNode)
+      and any (a, b) in starts { not allows_pair(Pair { left: a, right: b }) })
+  claim if fails { Survey.build never called }
+
   pairs = start_pairs(starts, left.nodes.size, right.nodes.size, allows_pair)
   moves = MoveTable.of(left, right, kind)
-  found = survey(moves, pairs, step => allows_pair(step.to) and allows_move(step), limit)
+  prove every step: Transition {
+    moves.all(step.from).has(step) == step.is_in_product(left, right, kind)
+  } by {
+    moves_are_listed(moves, left, right, kind, step)
+  }
+
+  found = survey_by_rules(moves, pairs, limit, allows_pair, allows_move)
   graph = found.build(moves, step => allows_pair(step.to) and allows_move(step))
+  proof allowed_moves_are_listed(
+    moves,
+    found.pairs,
+    step => allows_pair(step.to) and allows_move(step),
+  )
+  proof edges_reach(moves, graph, pairs, step => allows_pair(step.to) and allows_move(step))
+  prove every step in transitions(graph) {
+    step.is_in_product(left, right, kind) and allows_pair(step.to) and allows_move(step)
+  }
+
+  proof steps_are_real(graph, left, right, kind, pairs)
   RestrictedProduct {
     graph,
     numbers: found.numbers,
@@ -85,9 +137,74 @@ pub fn RestrictedProduct.translate(self, walk: Walk) -> (Walk, Walk) fails NotAW
   split_walk(@graph, walk)
 }
 
+// The graph has the starts, and each allowed move from a pair that it has.
+pub spec fn has_all_reached<A: Owned, E: Owned, B: Owned, F: Owned>(
+  graph: Graph<Pair, Move>,
+  left: Graph<A, E>,
+  right: Graph<B, F>,
+  kind: ProductKind,
+  starts: [(Int, Int)],
+  allows_pair: fn(Pair) -> Bool,
+  allows_move: fn(Transition) -> Bool,
+) -> Bool {
+  (every (a, b) in starts {
+    any pair in graph.nodes { pair.left == a and pair.right == b }
+  })
+    and every step: Transition {
+      if graph.nodes.has(step.from)
+          and step.is_in_product(left, right, kind)
+          and allows_pair(step.to)
+          and allows_move(step) {
+        transitions(graph).has(step)
+      }
+    }
+}
+
+// Each pair and move is there once, and is allowed. Each pair is a start, or has a move into it
+// from an earlier pair.
+pub spec fn has_only_reached<A: Owned, E: Owned, B: Owned, F: Owned>(
+  graph: Graph<Pair, Move>,
+  left: Graph<A, E>,
+  right: Graph<B, F>,
+  kind: ProductKind,
+  starts: [(Int, Int)],
+  allows_pair: fn(Pair) -> Bool,
+  allows_move: fn(Transition) -> Bool,
+) -> Bool {
+  graph.nodes.all_distinct(pair => pair)
+    and transitions(graph).all_distinct(step => step)
+    and (every step in transitions(graph) {
+      step.is_in_product(left, right, kind) and allows_move(step)
+    })
+    and every node, pair in graph.nodes {
+      allows_pair(pair)
+        and (starts.has((pair.left, pair.right))
+          or any edge in graph.edges { edge.from < node and edge.to == node })
+    }
+}
+
+pub spec fn transitions(graph: Graph<Pair, Move>) -> [Transition] {
+  graph.edges.map(edge => Transition {
+    from: graph.nodes[edge.from],
+    move: edge.data,
+    to: graph.nodes[edge.to],
+  })
+}
+
 // The rules that allow everything.
 pub fn any_pair(_pair: Pair) -> Bool { true }
 pub fn any_move(_step: Transition) -> Bool { true }
+
+// A prediction and a building both search by this, so they find the same and are refused alike.
+fn survey_by_rules(
+  moves: MoveTable,
+  starts: [Pair],
+  limit: Limit,
+  allows_pair: fn(Pair) -> Bool,
+  allows_move: fn(Transition) -> Bool,
+) -> Survey fails TooLarge {
+  survey(moves, starts, step => allows_pair(step.to) and allows_move(step), limit)
+}
 
 // The rule isn't asked until every start is known to be real.
 fn start_pairs(
@@ -96,6 +213,16 @@ fn start_pairs(
   right_count: Size,
   allows_pair: fn(Pair) -> Bool,
 ) -> List<Pair> fails NoSuchNode | ForbiddenStart {
+  claim (fails NoSuchNode)
+    == any (a, b) in starts { not (0 <= a < left_count and 0 <= b < right_count) }
+  claim (fails ForbiddenStart)
+    == (not (fails NoSuchNode)
+      and any (a, b) in starts { not allows_pair(Pair { left: a, right: b }) })
+  claim if succeeds {
+    result.size == starts.size
+      and every at, pair in result { starts[at] == (pair.left, pair.right) and allows_pair(pair) }
+  }
+
   var pairs = List<Pair>()
   for (left, right) in starts { pairs.push(real_pair(left, right, left_count, right_count)) }
   for position, pair in pairs {
@@ -107,8 +234,13 @@ fn start_pairs(
 
 // The pairs that a search has found, in order and by their numbers, and how many moves join them.
 type Survey { pairs: List<Pair> = [], numbers: Map<Pair, Size> = Map(), edge_count: Int = 0 }
+  claim every node, pair in @pairs { @numbers.get(pair) == node }
+  claim every pair, node in @numbers { node < @pairs.size and @pairs[node] == pair }
 
 fn Survey.add(edit self, pair: Pair) {
+  claim @pairs == if (old @pairs).has(pair) { old @pairs } else { old @pairs + [pair] }
+  claim @edge_count == old @edge_count
+
   if @numbers.has(pair) { return }
   @numbers[pair] = @pairs.size
   @pairs.push(pair)
@@ -119,25 +251,66 @@ fn Survey.counts(self) -> Counts { Counts { nodes: @pairs.size, edges: @edge_cou
 // Searches breadth first, and stops as soon as it's over the limit.
 fn survey(moves: MoveTable, starts: [Pair], allows: fn(Transition) -> Bool, limit: Limit) -> Survey
     fails TooLarge {
+  claim if succeeds {
+    limit.allows(result.counts())
+      and result.edge_count == moves.allowed(result.pairs, allows).size
+      and moves.reaches(result.pairs, starts, allows)
+      and (every start in starts { result.pairs.has(start) })
+      and every step in moves.allowed(result.pairs, allows) { result.pairs.has(step.to) }
+  }
+
+  claim if fails TooLarge(refusal) {
+    refusal.limit == limit
+      and not limit.allows(refusal.needed)
+      and moves.needs(refusal.needed, starts, allows)
+  }
+
   var found = Survey {}
-  for start in starts {
+  for done, start in starts {
+    invariant found.edge_count == 0 and limit.allows(found.counts())
+    invariant every pair in found.pairs { starts.has(pair) }
+    invariant every at in 0..done { found.pairs.has(starts[at]) }
+
     found.add(start)
+    proof starts_are_needed(moves, found, starts, allows)
     limit.check(found.counts())
   }
 
   // The list of pairs is its own queue.
   var node: Size = 0
   while node < found.pairs.size {
+    invariant node <= found.pairs.size and limit.allows(found.counts())
+    invariant every start in starts { found.pairs.has(start) }
+    invariant moves.reaches(found.pairs, starts, allows)
+    invariant found.edge_count == moves.allowed(found.pairs[..node], allows).size
+    invariant every step in moves.allowed(found.pairs[..node], allows) { found.pairs.has(step.to) }
+
     from = found.pairs[node]
+    spec earlier = found.pairs[..node]
+    proof moves_differ(moves, from)
     for at in 0..moves.count(from) {
+      invariant node < found.pairs.size
+        and found.pairs[..node] == earlier
+        and found.pairs[node] == from
+      invariant limit.allows(found.counts())
+      invariant every start in starts { found.pairs.has(start) }
+      invariant moves.reaches(found.pairs, starts, allows)
+      invariant found.edge_count
+        == moves.allowed(earlier, allows).size + moves.all(from)[..at].filter(allows).size
+      invariant every step in moves.allowed(earlier, allows) { found.pairs.has(step.to) }
+      invariant every step in moves.all(from)[..at].filter(allows) { found.pairs.has(step.to) }
+
       step = moves.get(from, at)
       if not allows(step) { continue }
       found.add(step.to)
       found.edge_count += 1
+      proof found_is_needed(moves, found, starts, allows, node, at + 1)
       limit.check(found.counts())
     }
 
     node += 1
+    prove moves.allowed(found.pairs[..node], allows)
+      == moves.allowed(earlier, allows) + moves.all(from).filter(allows)
   }
 
   found
@@ -145,9 +318,18 @@ fn survey(moves: MoveTable, starts: [Pair], allows: fn(Transition) -> Bool, limi
 
 // Tries the same moves again, and this time keeps them.
 fn Survey.build(self, moves: MoveTable, allows: fn(Transition) -> Bool) -> Graph<Pair, Move> {
+  claim result.direction is :directed and result.nodes == @pairs
+  claim transitions(result) == moves.allowed(@pairs, allows)
+
   var graph = Graph<Pair, Move>.new(:directed, @pairs)
   for node, from in @pairs {
+    invariant transitions(graph) == moves.allowed(@pairs[..node], allows)
+
+    proof moves_differ(moves, from)
     for at in 0..moves.count(from) {
+      invariant transitions(graph)
+        == moves.allowed(@pairs[..node], allows) + moves.all(from)[..at].filter(allows)
+
       step = moves.get(from, at)
       if not allows(step) { continue }
       to = @numbers.get(step.to) else panic("a rule has changed its answer")

@@ -55,8 +55,8 @@ fn check_robots() {
   floor = graphops.product(chain(100), chain(100), :cartesian, roomy).graph
   check("two robots on a floor", () => {
     robots = restricted_product(floor, floor, :strong, [(0, 1)], roomy, pair => {
-      (a, b) = (floor.nodes[pair.left], floor.nodes[pair.right])
-      1 <= (a.left - b.left).abs() + (a.right - b.right).abs() <= 2
+      rows = (pair.left / 100 - pair.right / 100).abs()
+      1 <= rows + (pair.left % 100 - pair.right % 100).abs() <= 2
     })
 
     robots.graph.nodes.size == 118_004

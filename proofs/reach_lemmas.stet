@@ -1,0 +1,225 @@
+// Lemmas about the search for a restricted product's pairs.
+
+part of graphops
+
+// The allowed moves from each pair in turn.
+spec fn MoveTable.allowed(self, pairs: [Pair], allows: fn(Transition) -> Bool) -> [Transition] {
+  pairs.flat_map(from => @all(from).filter(allows))
+}
+
+// Each pair is a start, or an allowed move leads to it from an earlier one.
+spec fn MoveTable.reaches(
+  self,
+  pairs: [Pair],
+  starts: [Pair],
+  allows: fn(Transition) -> Bool,
+) -> Bool {
+  every node, pair in pairs {
+    starts.has(pair) or any earlier in 0..node {
+      any step in @all(pairs[earlier]) { allows(step) and step.to == pair }
+    }
+  }
+}
+
+// The graph has the starts, and each allowed move from a pair that it has.
+spec fn MoveTable.stays_in(
+  self,
+  whole: Graph<Pair, Move>,
+  starts: [Pair],
+  allows: fn(Transition) -> Bool,
+) -> Bool {
+  (every start in starts { whole.nodes.has(start) }) and every step: Transition {
+    if whole.nodes.has(step.from) and @all(step.from).has(step) and allows(step) {
+      transitions(whole).has(step)
+    }
+  }
+}
+
+spec fn MoveTable.needs(
+  self,
+  counts: Counts,
+  starts: [Pair],
+  allows: fn(Transition) -> Bool,
+) -> Bool {
+  every whole: Graph<Pair, Move> {
+    if @stays_in(whole, starts, allows) {
+      counts.nodes <= whole.nodes.size and counts.edges <= whole.edges.size
+    }
+  }
+}
+
+proof fn allowed_move_is_listed(
+  moves: MoveTable,
+  pairs: [Pair],
+  allows: fn(Transition) -> Bool,
+  step: Transition,
+) {
+  decreases pairs.size
+  claim moves.allowed(pairs, allows).has(step)
+    == (pairs.has(step.from) and moves.all(step.from).has(step) and allows(step))
+
+  if pairs.last() is some(from) {
+    earlier = pairs[..pairs.size - 1]
+    allowed_move_is_listed(moves, earlier, allows, step)
+    moves_differ(moves, from)
+
+    // The last pair adds its own moves, and no others.
+    prove moves.allowed(pairs, allows)
+      == moves.allowed(earlier, allows) + moves.all(from).filter(allows)
+    prove pairs.has(step.from) == (earlier.has(step.from) or step.from == from)
+  }
+}
+
+proof fn allowed_moves_differ(moves: MoveTable, pairs: [Pair], allows: fn(Transition) -> Bool) {
+  require pairs.all_distinct(pair => pair)
+  decreases pairs.size
+  claim moves.allowed(pairs, allows).all_distinct(step => step)
+
+  if pairs.last() is some(from) {
+    earlier = pairs[..pairs.size - 1]
+    allowed_moves_differ(moves, earlier, allows)
+    moves_differ(moves, from)
+    prove moves.allowed(pairs, allows)
+      == moves.allowed(earlier, allows) + moves.all(from).filter(allows)
+    prove moves.all(from).filter(allows).all_distinct(step => step)
+    prove every step in moves.allowed(earlier, allows) { step.from != from } by {
+      allowed_move_is_listed(moves, earlier, allows, step)
+    }
+  }
+}
+
+proof fn allowed_moves_are_listed(moves: MoveTable, pairs: [Pair], allows: fn(Transition) -> Bool) {
+  require pairs.all_distinct(pair => pair)
+  claim moves.allowed(pairs, allows).all_distinct(step => step)
+  claim every step: Transition {
+    moves.allowed(pairs, allows).has(step)
+      == (pairs.has(step.from) and moves.all(step.from).has(step) and allows(step))
+  } by {
+    allowed_move_is_listed(moves, pairs, allows, step)
+  }
+
+  allowed_moves_differ(moves, pairs, allows)
+}
+
+proof fn reached_pairs_are_in(
+  moves: MoveTable,
+  pairs: [Pair],
+  starts: [Pair],
+  allows: fn(Transition) -> Bool,
+  whole: Graph<Pair, Move>,
+  count: Int,
+) {
+  require moves.reaches(pairs, starts, allows) and moves.stays_in(whole, starts, allows)
+  require 0 <= count <= pairs.size
+  decreases count
+  claim every node in 0..count { whole.nodes.has(pairs[node]) }
+
+  if count > 0 {
+    reached_pairs_are_in(moves, pairs, starts, allows, whole, count - 1)
+    prove every step in transitions(whole) { whole.nodes.has(step.to) }
+    prove every earlier in 0..count - 1 {
+      every step in moves.all(pairs[earlier]) {
+        if allows(step) { whole.nodes.has(step.to) }
+      }
+    } by {
+      moves_differ(moves, pairs[earlier])
+    }
+  }
+}
+
+proof fn starts_are_needed(
+  moves: MoveTable,
+  found: Survey,
+  starts: [Pair],
+  allows: fn(Transition) -> Bool,
+) {
+  require found.edge_count == 0 and every pair in found.pairs { starts.has(pair) }
+  claim moves.needs(found.counts(), starts, allows)
+
+  prove every whole: Graph<Pair, Move> {
+    if moves.stays_in(whole, starts, allows) { found.pairs.size <= whole.nodes.size }
+  } by {
+    pigeonhole(found.pairs, pair => pair, whole.nodes)
+  }
+}
+
+// The search has tried the moves of the pairs before `node`, and the first `tried` of that one's.
+proof fn found_is_needed(
+  moves: MoveTable,
+  found: Survey,
+  starts: [Pair],
+  allows: fn(Transition) -> Bool,
+  node: Int,
+  tried: Int,
+) {
+  require 0 <= node < found.pairs.size and 0 <= tried <= moves.all(found.pairs[node]).size
+  require moves.reaches(found.pairs, starts, allows)
+  require found.edge_count
+    == moves.allowed(found.pairs[..node], allows).size
+      + moves.all(found.pairs[node])[..tried].filter(allows).size
+  claim moves.needs(found.counts(), starts, allows)
+
+  steps = moves.allowed(found.pairs[..node + 1], allows)
+  prove steps
+    == moves.allowed(found.pairs[..node], allows) + moves.all(found.pairs[node]).filter(allows)
+  prove found.edge_count <= steps.size
+  allowed_moves_are_listed(moves, found.pairs[..node + 1], allows)
+  prove every whole: Graph<Pair, Move> {
+    if moves.stays_in(whole, starts, allows) {
+      found.pairs.size <= whole.nodes.size and steps.size <= whole.edges.size
+    }
+  } by {
+    reached_pairs_are_in(moves, found.pairs, starts, allows, whole, found.pairs.size)
+    pigeonhole(found.pairs, pair => pair, whole.nodes)
+    pigeonhole(steps, step => step, transitions(whole))
+  }
+}
+
+// Each node is a start, or has an edge into it from an earlier one.
+spec fn grows_from(graph: Graph<Pair, Move>, starts: [Pair]) -> Bool {
+  every node, pair in graph.nodes {
+    starts.has(pair) or any edge in graph.edges { edge.from < node and edge.to == node }
+  }
+}
+
+proof fn edges_reach(
+  moves: MoveTable,
+  graph: Graph<Pair, Move>,
+  starts: [Pair],
+  allows: fn(Transition) -> Bool,
+) {
+  require graph.nodes.all_distinct(pair => pair) and moves.reaches(graph.nodes, starts, allows)
+  require transitions(graph) == moves.allowed(graph.nodes, allows)
+  claim grows_from(graph, starts)
+
+  allowed_moves_are_listed(moves, graph.nodes, allows)
+  prove every from in graph.nodes {
+    every step in moves.all(from) {
+      step.from == from and if allows(step) { transitions(graph).has(step) }
+    }
+  } by {
+    moves_differ(moves, from)
+  }
+}
+
+proof fn steps_are_real<A: Owned, E: Owned, B: Owned, F: Owned>(
+  graph: Graph<Pair, Move>,
+  left: Graph<A, E>,
+  right: Graph<B, F>,
+  kind: ProductKind,
+  starts: [Pair],
+) {
+  require graph.direction is :directed and grows_from(graph, starts)
+  require every start in starts {
+    start.left < left.nodes.size and start.right < right.nodes.size
+  }
+
+  require every step in transitions(graph) { step.is_in_product(left, right, kind) }
+  claim is_part_of_product(graph, left, right)
+
+  prove every at, edge in graph.edges {
+    transitions(graph)[at].is_in_product(left, right, kind)
+      and graph.nodes[edge.to].left < left.nodes.size
+      and graph.nodes[edge.to].right < right.nodes.size
+  }
+}
