@@ -36,6 +36,7 @@ demo/main.stet is a longer example.
 | `union_by_key(left, right, key, policy, limit)` | `Group`: a key and its nodes | The edges that became it | The fewest legs, each an unbroken walk in one original |
 | `complement(graph, limit)` | The same node | `Gap`: a pair with no edge | Not offered, since the original has none of its edges |
 | `product(left, right, kind, limit)` | `Pair`: a node of each | `Move`: what it does in each | A walk in each original |
+| `restricted_product(left, right, kind, starts, limit, allows_pair, allows_move)` | `Pair` | `Move` | A walk in each original |
 | `power(graph, hops, limit)` | The same node | `Route`: a shortest walk, which `walk_of` spells out | The routes end to end |
 | `line_graph(graph, limit)` | `OldEdge` | `Turn`: two edges and where they meet | The walk along those edges |
 | `quotient(graph, key, policy, limit)` | `Group`: a key and its nodes | The edges that became it | A real walk through those groups, by the fewest edges |
@@ -47,10 +48,57 @@ demo/main.stet is a longer example.
 - A path is a `Walk`, which lists its nodes and its edges. To search a graph, `network()` hands it to Stet's `graph` package, and `Walk.of(path)` takes a shortest path back.
 - `translate` fails with `NotAWalk` if the walk isn't in the derived graph. A quotient's also takes a `from` and a `to`, and fails with `NoSuchNode` if the original doesn't have one of them, or with `NoWayThrough` if only the merging made the walk possible.
 - A union by key's legs each go as far along the walk as they can. Of those that go equally far, it takes the one with the earlier merged edge where they first differ.
-- Combining a directed graph with an undirected one fails with `MixedDirections`.
+- Combining a directed graph with an undirected one fails with `MixedDirections`, except in a restricted product.
+
+## Restricted products
+`restricted_product` builds only the part of a product that your starting pairs can reach, by the pairs and moves that you allow. This one pairs an undirected road map with a directed automaton that says "one toll at most":
+
+```stet
+import local/graphops { Graph, Limit }
+
+fn main() {
+  roads = Graph<Text, Text>.of(
+    :undirected,
+    ["Mill", "Farm", "Square", "Harbor"],
+    [(0, 1, "toll"), (1, 2, "toll"), (0, 2, "free"), (2, 3, "toll")],
+  )
+  tolls = Graph<Text, Text>.of(
+    :directed,
+    ["none paid", "one paid"],
+    [(0, 0, "free"), (0, 1, "toll"), (1, 1, "free")],
+  )
+
+  trips = graphops.restricted_product(
+    roads,
+    tolls,
+    :tensor,
+    [(0, 0)],
+    Limit { nodes: 1000, edges: 10_000 },
+    allows_move: step => {
+      step.move.left is :follows(road)
+        and step.move.right is :follows(rule)
+        and roads.edges[road].data == tolls.edges[rule].data
+    },
+  )
+
+  network = trips.graph.network() else return
+  harbor = trips.node_of(3, 1) else return  // It's none if the pair wasn't reached.
+  path = network.shortest_path(0, harbor, List.filled(trips.graph.edges.size, u32(1))) else return
+  (trip, _) = trips.translate(graphops.Walk.of(path))
+  Console.print(trip.nodes.map(node => roads.nodes[node]).join(", "))  // Mill, Square, Harbor
+}
+```
+
+- `allows_pair` gets a `Pair`. `allows_move` gets a `Transition`, which has the pairs `from` and `to`, and the `move` between them. Those hold numbers, by which a rule looks up data in the originals. A rule that's left out allows everything.
+- A rule may be asked the same thing again, and has to give the same answer.
+- The result is always directed. Each way to follow an undirected edge is a move of its own.
+- The starts are numbered first, and the other pairs and the moves in the order that a breadth-first search finds them. NOTES.md has the exact order.
+- It fails with `NoSuchNode` for the first missing node in the starts, then with `ForbiddenStart` for the first start that `allows_pair` forbids, and then with `TooLarge`.
+- `restricted_product_size` takes the same arguments, including the limit, and fails in the same ways. Both stop searching once they're over the limit, so `TooLarge` has the counts so far.
+- A prediction or a refusal keeps the pairs that it has found, but no edges. Time goes by the originals, the starts and the moves tried from reached pairs, including those that your rules forbid, which the `Limit` doesn't count. Neither time nor memory goes by the whole product. Two robots that keep one or two cells apart on a 100 by 100 floor have 118,004 of its 100,000,000 pairs, which are built in well under a second.
 
 ## Sizes and limits
-Each construction has a function that predicts its exact size, such as `product_size(left, right, kind)`. If that's over the `Limit` on nodes or on edges, the construction fails with `TooLarge`. A prediction or a refusal only takes memory in proportion to the originals. Its time is about in proportion too, except that a power has to search from every node. `power_size` visits each pair that it counts, while `power` stops counting once it's over the limit.
+Each construction has a function that predicts its exact size, such as `product_size(left, right, kind)`. If that's over the `Limit` on nodes or on edges, the construction fails with `TooLarge`. Except for a restricted product's, a prediction or a refusal only takes memory in proportion to the originals. Its time is about in proportion too, except that a power has to search from every node. `power_size` visits each pair that it counts, while `power` stops counting once it's over the limit.
 
 A translation's time goes by the walk and its result, except that a quotient's searches a group each time that the walk comes to it, and the `Limit` doesn't cover that. A thousand steps between two groups of 50,000 nodes can take gigabytes.
 
@@ -61,6 +109,7 @@ A union by key's translation also searches, unless taking the first merged edge 
 |-|-|-|
 | `union` | Kept | Kept |
 | `product` | Each makes its own edges | Each is a move. Two undirected edges make two moves in both, or one if either is a self-loop |
+| `restricted_product` | Each makes its own edges | Each is followed in just one way, and isn't the same as staying put |
 | `line_graph` | Each is a node. Undirected ones are joined once at each shared end | Each is a node. A directed one also leads to itself |
 | `complement`, `power` | Count as one, and none are made | Ignored, and none are made |
 | `quotient`, `union_by_key` | Your `Policy` says `:keep` or `:merge` | Your `Policy` says `:keep` or `:drop` |
@@ -68,15 +117,17 @@ A union by key's translation also searches, unless taking the first merged edge 
 `graphops.keep_all` and `graphops.simple` are the usual policies, and `dropped_edges()` lists what one dropped. For a different policy in another construction, call `simplify(graph, policy, limit)` before or after it. That's a quotient that merges no nodes.
 
 ## What's proved
-These hold for every call that returns, so they don't rule out a panic or a call that never ends. The proofs are checked with Ints as the data and the keys, and for any `key` that depends only on a node's number and data.
+These hold for every call that returns, so they don't rule out a panic or a call that never ends. The proofs are checked with Ints as the data and the keys, for any `key` that depends only on a node's number and data, and for any rules that always give the same answers.
 
 **Sizes**
 - No result is over the limit, and a refused construction never starts to build its result.
 - The predicted counts are exactly the result's, and a construction is refused for its size only if they're over the limit. `simplify` has no prediction, and is proved to refuse only with a size that's over your limit.
+- A restricted product's prediction succeeds exactly when building it does. Building is refused with counts that are over the limit, and no more than the whole result's. Otherwise it fails only if a start has a missing node, or else is forbidden, and then it always does.
 
 **Origins**
 - A disjoint union names each node and edge of both originals once, and each edge joins what its origin does.
 - In a product or a line graph, every node names something real, and every edge joins what its origin says.
+- A restricted product has the starts, and every allowed move to an allowed pair from each pair that it has. Each pair and move is there once, and is real and allowed, and each move is of the product's kind. Each pair is a start, or has a move into it from an earlier pair.
 - A complement and a power have the original's nodes, and no self-loops or parallel edges. A complement joins two nodes exactly when the original doesn't. A power joins them exactly when a walk of at most `hops` edges does, and its route is a real walk between them, and a shortest one.
 - A quotient, `simplify` and a union by key have one group for each key that occurs, whose members are exactly the nodes with that key. Each old edge is either a self-loop that the policy drops, or is named by exactly one new edge, which joins the groups of its ends. A new edge names at least one old edge: just one with `:keep`, and with `:merge` no two new edges are parallel.
 
@@ -85,7 +136,7 @@ These hold for every call that returns, so they don't rule out a panic or a call
 | From | The walk that's returned |
 |-|-|
 | A disjoint union | Has the same nodes and edges |
-| A product | Starts and ends at the right nodes, and takes the edges that the moves follow, in order |
+| A product, whole or restricted | Starts and ends at the right nodes, and takes the edges that the moves follow, in order |
 | A line graph | Takes the edges that were visited and makes the same turns, in order. It has no other edge, except to come back along one for a second turn at the same node |
 | A power | Passes the same nodes in order, each a route's length after the last |
 | A quotient | Takes an edge behind each step in order, stays inside a group between them, and keeps to `from` and `to` |
@@ -93,13 +144,14 @@ These hold for every call that returns, so they don't rule out a panic or a call
 
 ## What's only tested
 Most of these are compared with plain definitions, on generated graphs that are full of parallel edges and self-loops.
-- That a product and a line graph have every node and edge of their definitions, each once, and no others.
+- That a whole product and a line graph have every node and edge of their definitions, each once, and no others.
 - That a quotient's translation finds a way whenever there is one, and by the fewest edges.
-- The sizes that `TooLarge` reports, including `simplify`'s, and the positions that `NotAWalk` and `NoWayThrough` report.
+- The order of a restricted product's nodes and edges, which missing node or forbidden start it names, that its prediction fails with the same failure, and what its rules are asked.
+- The exact sizes that `TooLarge` reports, including `simplify`'s, and the positions that `NotAWalk` and `NoWayThrough` report.
 - The order of merged nodes and edges, and which of several parallel edges a route takes.
 - Which legs a union by key returns, of those that are equally few.
 - How long anything takes, and that the search in a quotient's or a union by key's translation ends without a panic.
 - `node_of`, `node_with`, `dropped_edges`, `walk_through`, `network`, and making a graph.
 - `Edge.leads`, which says what following an edge means, for both the code and the proofs.
 
-test/large.stet also runs each construction on millions of edges, where each takes about a second or less, and translates some long walks. test/crowds.stet and test/dense.stet check that hubs, merged edges and dense graphs don't slow translations and powers down. Indexes and arithmetic that the compiler can't prove safe are checked at run time.
+test/large.stet also runs each construction on millions of edges, where each takes about a second or less, and translates some long walks. test/crowds.stet and test/dense.stet check that hubs, merged edges and dense graphs don't slow translations and powers down, and test/restricted.stet that a restricted product's time doesn't go by the whole product. Indexes and arithmetic that the compiler can't prove safe are checked at run time.
