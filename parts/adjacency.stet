@@ -43,10 +43,6 @@ fn Graph.exits(self) -> List<List<Neighbor>> {
 
   var lists = List.filled(@nodes.size, List<Neighbor>())
   for number, edge in @edges {
-    invariant every list in lists {
-      is_by_edge(list) and every exit in list { exit.edge < number }
-    }
-
     lists[edge.from].push(Neighbor { node: edge.to, edge: number })
     if edge.is_two_way(@direction) {
       lists[edge.to].push(Neighbor { node: edge.from, edge: number })

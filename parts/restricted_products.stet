@@ -267,8 +267,6 @@ fn survey(moves: MoveTable, starts: [Pair], allows: fn(Transition) -> Bool, limi
 
   var found = Survey {}
   for done, start in starts {
-    invariant found.edge_count == 0 and limit.allows(found.counts())
-    invariant every pair in found.pairs { starts.has(pair) }
     invariant every at in 0..done { found.pairs.has(starts[at]) }
 
     found.add(start)
@@ -280,20 +278,14 @@ fn survey(moves: MoveTable, starts: [Pair], allows: fn(Transition) -> Bool, limi
   var node: Size = 0
   while node < found.pairs.size {
     invariant node <= found.pairs.size and limit.allows(found.counts())
-    invariant every start in starts { found.pairs.has(start) }
-    invariant moves.reaches(found.pairs, starts, allows)
     invariant found.edge_count == moves.allowed(found.pairs[..node], allows).size
-    invariant every step in moves.allowed(found.pairs[..node], allows) { found.pairs.has(step.to) }
 
     from = found.pairs[node]
     spec earlier = found.pairs[..node]
-    proof moves_differ(moves, from)
     for at in 0..moves.count(from) {
       invariant node < found.pairs.size
         and found.pairs[..node] == earlier
         and found.pairs[node] == from
-      invariant limit.allows(found.counts())
-      invariant every start in starts { found.pairs.has(start) }
       invariant moves.reaches(found.pairs, starts, allows)
       invariant found.edge_count
         == moves.allowed(earlier, allows).size + moves.all(from)[..at].filter(allows).size

@@ -11,9 +11,6 @@ proof fn double_move_at(from: Pair, lefts: [Neighbor], rights: [Neighbor], at: I
 
   if at < (lefts.size - 1) * rights.size {
     double_move_at(from, lefts[..lefts.size - 1], rights, at)
-  } else {
-    prove at / rights.size == lefts.size - 1
-    prove at % rights.size == at - (lefts.size - 1) * rights.size
   }
 }
 
@@ -62,7 +59,6 @@ proof fn moves_differ(moves: MoveTable, from: Pair) {
   if from.left < moves.left.size and from.right < moves.right.size {
     (lefts, rights) = (moves.left[from.left], moves.right[from.right])
     double_moves_differ(from, lefts, rights)
-    prove single_moves(from, lefts, rights).all_distinct(step => step)
     prove every step in double_moves(from, lefts, rights) {
       step.from == from and step.move.left is :follows(_) and step.move.right is :follows(_)
     } by {
@@ -91,12 +87,5 @@ proof fn moves_are_listed<A: Owned, E: Owned, B: Owned, F: Owned>(
     prove takes_exit(rights, step.move.right, step.to.right)
       == (step.move.right is :follows(_)
         and right.has_motion(step.move.right, from.right, step.to.right))
-    prove single_moves(from, lefts, rights).has(step)
-      == ((takes_exit(lefts, step.move.left, step.to.left)
-          and step.move.right == :stays(from.right)
-          and step.to.right == from.right)
-        or (takes_exit(rights, step.move.right, step.to.right)
-          and step.move.left == :stays(from.left)
-          and step.to.left == from.left))
   }
 }

@@ -48,6 +48,8 @@ spec fn MoveTable.needs(
   }
 }
 
+// This is only proved for rules that can't panic, such as those in proved.stet. A script here whose
+// rule indexes a list may fail it.
 proof fn allowed_move_is_listed(
   moves: MoveTable,
   pairs: [Pair],
@@ -66,7 +68,6 @@ proof fn allowed_move_is_listed(
     // The last pair adds its own moves, and no others.
     prove moves.allowed(pairs, allows)
       == moves.allowed(earlier, allows) + moves.all(from).filter(allows)
-    prove pairs.has(step.from) == (earlier.has(step.from) or step.from == from)
   }
 }
 
@@ -81,7 +82,6 @@ proof fn allowed_moves_differ(moves: MoveTable, pairs: [Pair], allows: fn(Transi
     moves_differ(moves, from)
     prove moves.allowed(pairs, allows)
       == moves.allowed(earlier, allows) + moves.all(from).filter(allows)
-    prove moves.all(from).filter(allows).all_distinct(step => step)
     prove every step in moves.allowed(earlier, allows) { step.from != from } by {
       allowed_move_is_listed(moves, earlier, allows, step)
     }
@@ -116,7 +116,6 @@ proof fn reached_pairs_are_in(
 
   if count > 0 {
     reached_pairs_are_in(moves, pairs, starts, allows, whole, count - 1)
-    prove every step in transitions(whole) { whole.nodes.has(step.to) }
     prove every earlier in 0..count - 1 {
       every step in moves.all(pairs[earlier]) {
         if allows(step) { whole.nodes.has(step.to) }
@@ -192,7 +191,6 @@ proof fn edges_reach(
   require transitions(graph) == moves.allowed(graph.nodes, allows)
   claim grows_from(graph, starts)
 
-  allowed_moves_are_listed(moves, graph.nodes, allows)
   prove every from in graph.nodes {
     every step in moves.all(from) {
       step.from == from and if allows(step) { transitions(graph).has(step) }
@@ -216,10 +214,4 @@ proof fn steps_are_real<A: Owned, E: Owned, B: Owned, F: Owned>(
 
   require every step in transitions(graph) { step.is_in_product(left, right, kind) }
   claim is_part_of_product(graph, left, right)
-
-  prove every at, edge in graph.edges {
-    transitions(graph)[at].is_in_product(left, right, kind)
-      and graph.nodes[edge.to].left < left.nodes.size
-      and graph.nodes[edge.to].right < right.nodes.size
-  }
 }
