@@ -1,7 +1,7 @@
 # Notes
 
 ## Open questions
-- **Does "my rules may be asked twice" mean at most twice?** Taken as "more than once". A restricted product asks about a move at most twice, but about a pair again for each move that's tried into it. Remembering the forbidden pairs could take memory by the whole product.
+- **What should an undirected restricted product do with a move that's allowed one way only?** The ticket makes each move an edge that can be followed either way. A walk could then make the forbidden reverse, which breaks rule 9, and so would leaving the edge out. Rule 9 is kept: such a product and its prediction fail with `OneWayMove`, which names the move. If you'd rather have the edge, rule 9 needs an exception.
 
 ## Rules that must always hold
 1. Every node and edge of a derived graph names what produced it, and that really does produce it.
@@ -15,6 +15,8 @@
 9. A restricted product has every pair and move that my starts can reach by what I allow, each once, and nothing else.
 10. Its predicted size is exact, and it's refused for size, before it's built, exactly when it's over my limit.
 11. A path in it translates to real paths in both originals, which go the same way.
+12. An undirected restricted product has the same nodes as the directed one, in the same order.
+13. Its predicted size is exact, and its undirected edges are what count against my limit.
 
 ## Other rules that a user would notice
 - A graph that's exactly at the limit is built.
@@ -36,3 +38,6 @@
 - A restricted product's starts are numbered first, in my order, and a repeat counts once. Then each node in turn tries its moves: in the left alone, in the right alone, and in both, each by the left edge's number and then the right's. Edges and new pairs are numbered as they're found.
 - A restricted product fails first for the first missing node in my starts, left before right, and my rules are asked nothing. Then it fails for the first forbidden start, whose position counts repeats, and only then for its size.
 - The rule for moves is only asked about a move from a reached pair to an allowed one.
+- My rules may be asked the same thing any number of times.
+- An undirected restricted product fails first if either original is directed, before my starts are looked at. Then it fails as the directed one does, and last for the first move in the search's order whose reverse is forbidden. Until then, such a move counts as one edge toward the limit. One that my starts don't reach does no harm.
+- In an undirected restricted product, a move shares the edge of its reverse if that was found earlier. The reverse goes back between the same two pairs, by the same edges of the originals. Any other move makes the next edge, which has that move's ends and origin. So parallel edges stay apart, and a move from a pair to itself is one self-loop.
