@@ -6,6 +6,9 @@ part of graphops
 // A move, with the pairs before and after it.
 pub data Transition { from: Pair, move: Move, to: Pair }
 
+// The move that goes back between the same two pairs, by the same edges of the originals.
+pub fn Transition.reversed(self) -> Transition { Transition { from: @to, move: @move, to: @from } }
+
 type MoveTable { kind: ProductKind, left: List<List<Neighbor>>, right: List<List<Neighbor>> }
   claim every list in @left { is_by_edge(list) }
   claim every list in @right { is_by_edge(list) }

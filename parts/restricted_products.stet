@@ -29,7 +29,8 @@ pub fn restricted_product_size<A: Owned, E: Owned, B: Owned, F: Owned>(
   allows_move: fn(Transition) -> Bool = any_move,
 ) -> Counts fails NoSuchNode | ForbiddenStart | TooLarge {
   pairs = start_pairs(starts, left.nodes.size, right.nodes.size, allows_pair)
-  survey_by_rules(MoveTable.of(left, right, kind), pairs, limit, allows_pair, allows_move).counts()
+  moves = MoveTable.of(left, right, kind)
+  survey_by_rules(moves, pairs, :directed, limit, allows_pair, allows_move).counts()
 }
 
 // Builds the directed graph of the starts, and of the allowed pairs and moves that they reach. The
@@ -93,7 +94,7 @@ pub fn restricted_product<A: Owned, E: Owned, B: Owned, F: Owned>(
     moves_are_listed(moves, left, right, kind, step)
   }
 
-  found = survey_by_rules(moves, pairs, limit, allows_pair, allows_move)
+  found = survey_by_rules(moves, pairs, :directed, limit, allows_pair, allows_move)
   graph = found.build(moves, step => allows_pair(step.to) and allows_move(step))
   proof allowed_moves_are_listed(
     moves,
@@ -199,11 +200,12 @@ pub fn any_move(_step: Transition) -> Bool { true }
 fn survey_by_rules(
   moves: MoveTable,
   starts: [Pair],
+  direction: Direction,
   limit: Limit,
   allows_pair: fn(Pair) -> Bool,
   allows_move: fn(Transition) -> Bool,
 ) -> Survey fails TooLarge {
-  survey(moves, starts, step => allows_pair(step.to) and allows_move(step), limit)
+  survey(moves, starts, step => allows_pair(step.to) and allows_move(step), direction, limit)
 }
 
 // The rule isn't asked until every start is known to be real.
@@ -232,14 +234,19 @@ fn start_pairs(
   pairs
 }
 
-// The pairs that a search has found, in order and by their numbers, and how many moves join them.
-type Survey { pairs: List<Pair> = [], numbers: Map<Pair, Size> = Map(), edge_count: Int = 0 }
+// The pairs that a search has found, in order and by their numbers, and how many edges join them.
+type Survey {
+  direction: Direction,
+  pairs: List<Pair> = [],
+  numbers: Map<Pair, Size> = Map(),
+  edge_count: Int = 0,
+}
   claim every node, pair in @pairs { @numbers.get(pair) == node }
   claim every pair, node in @numbers { node < @pairs.size and @pairs[node] == pair }
 
 fn Survey.add(edit self, pair: Pair) {
   claim @pairs == if (old @pairs).has(pair) { old @pairs } else { old @pairs + [pair] }
-  claim @edge_count == old @edge_count
+  claim @direction == old @direction and @edge_count == old @edge_count
 
   if @numbers.has(pair) { return }
   @numbers[pair] = @pairs.size
@@ -248,9 +255,23 @@ fn Survey.add(edit self, pair: Pair) {
 
 fn Survey.counts(self) -> Counts { Counts { nodes: @pairs.size, edges: @edge_count } }
 
+// Whether an allowed move from this node shares the edge of its reverse. Each earlier node has
+// tried all its moves, so this needs no record of the edges.
+fn Survey.has_reverse(self, node: Size, step: Transition, allows: fn(Transition) -> Bool) -> Bool {
+  @direction is :undirected
+    and @numbers.get(step.to) is some(to)
+    and to < node
+    and allows(step.reversed())
+}
+
 // Searches breadth first, and stops as soon as it's over the limit.
-fn survey(moves: MoveTable, starts: [Pair], allows: fn(Transition) -> Bool, limit: Limit) -> Survey
-    fails TooLarge {
+fn survey(
+  moves: MoveTable,
+  starts: [Pair],
+  allows: fn(Transition) -> Bool,
+  direction: Direction,
+  limit: Limit,
+) -> Survey fails TooLarge {
   claim if succeeds {
     limit.allows(result.counts())
       and result.edge_count == moves.allowed(result.pairs, allows).size
@@ -265,7 +286,7 @@ fn survey(moves: MoveTable, starts: [Pair], allows: fn(Transition) -> Bool, limi
       and moves.needs(refusal.needed, starts, allows)
   }
 
-  var found = Survey {}
+  var found = Survey { direction }
   for done, start in starts {
     invariant every at in 0..done { found.pairs.has(starts[at]) }
 
@@ -293,7 +314,7 @@ fn survey(moves: MoveTable, starts: [Pair], allows: fn(Transition) -> Bool, limi
       invariant every step in moves.all(from)[..at].filter(allows) { found.pairs.has(step.to) }
 
       step = moves.get(from, at)
-      if not allows(step) { continue }
+      if not allows(step) or found.has_reverse(node, step, allows) { continue }
       found.add(step.to)
       found.edge_count += 1
       proof found_is_needed(moves, found, starts, allows, node, at + 1)

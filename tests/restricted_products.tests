@@ -2,7 +2,7 @@ import graphops {
   Counts, ForbiddenStart, Graph, Limit, Motion, NoSuchNode, NotAWalk, Pair, ProductKind,
   RestrictedProduct, TooLarge, Transition, Walk, restricted_product, restricted_product_size,
 }
-import ./restrictions { Restriction }
+import ./restrictions { Restriction, are_apart, junction, shares_no_edge }
 import ./samples { Sample, chain, is_walk, roomy, sample, wander }
 
 const no_room = Limit { nodes: 0, edges: 0 }
@@ -47,15 +47,6 @@ fn toll_trips(limit: Limit) -> RestrictedProduct {
     limit,
     allows_move: step => has_same_data(left, right, step),
   )
-}
-
-// A corridor from 0 to 2, with a siding in the middle.
-fn junction() -> Sample { sample(:undirected, 4, [(0, 1), (1, 2), (1, 3)]) }
-
-fn are_apart(pair: Pair) -> Bool { pair.left != pair.right }
-
-fn shares_no_edge(step: Transition) -> Bool {
-  not (step.move.left is :follows(a) and step.move.right is :follows(b) and a == b)
 }
 
 fn robots_size(floor: Sample, starts: [(Int, Int)], limit: Limit) -> Counts {

@@ -1,10 +1,19 @@
-// Generated arguments for a restricted product, and a plain definition of its result.
+// Fixed and generated arguments for a restricted product, and a plain definition of its result.
 import graphops {
   Counts, Direction, Edge, ForbiddenStart, Limit, Motion, Move, NoSuchNode, Pair, ProductKind,
   RestrictedProduct, TooLarge, Transition,
 }
 import random
-import ./samples { Sample, Sketch, arcs_of }
+import ./samples { Sample, Sketch, arcs_of, sample }
+
+// A corridor from 0 to 2, with a siding in the middle.
+pub fn junction() -> Sample { sample(:undirected, 4, [(0, 1), (1, 2), (1, 3)]) }
+
+pub fn are_apart(pair: Pair) -> Bool { pair.left != pair.right }
+
+pub fn shares_no_edge(step: Transition) -> Bool {
+  not (step.move.left is :follows(a) and step.move.right is :follows(b) and a == b)
+}
 
 // The seeds choose which pairs and moves are forbidden.
 pub data Restriction {
