@@ -1,6 +1,6 @@
 import graphops {
-  Counts, DirectedOriginal, Direction, ForbiddenStart, Limit, NoSuchNode, TooLarge,
-  undirected_restricted_product_size,
+  Counts, DirectedOriginal, Direction, ForbiddenStart, Limit, Move, NoSuchNode, OneWayMove, Pair,
+  TooLarge, Transition, undirected_restricted_product_size,
 }
 import ./restrictions { are_apart, junction, shares_no_edge }
 import ./samples { chain, roomy }
@@ -46,4 +46,35 @@ test "a missing node is named, as in a directed result" {
 test "a forbidden start is reported before the size, as in a directed result" {
   starts = [(0, 2), (0, 2), (1, 1), (3, 3)]
   expect robots_size(starts, no_room) fails ForbiddenStart { position: 2 }
+}
+
+// A hall of three nodes, in which one move is forbidden.
+fn hall_size(start: Int, forbidden: (Int, Int), limit: Limit) -> Counts {
+  undirected_restricted_product_size(
+    chain(:undirected, 2),
+    chain(:undirected, 0),
+    :cartesian,
+    [(start, 0)],
+    limit,
+    allows_move: step => (Int(step.from.left), Int(step.to.left)) != forbidden,
+  )
+}
+
+test "a move that's allowed one way only is refused, once the size is known to fit" {
+  step = Transition {
+    from: Pair { left: 0, right: 0 },
+    move: Move { left: :follows(0), right: :stays(0) },
+    to: Pair { left: 1, right: 0 },
+  }
+
+  expect hall_size(0, (1, 0), roomy) fails OneWayMove { step }
+  expect "{OneWayMove { step }}"
+    == "a move from (0, 0) to (1, 0) is allowed one way only, so the result can't be undirected"
+
+  limit = Limit { nodes: 3, edges: 1 }
+  expect hall_size(0, (1, 0), limit) fails TooLarge { needed: Counts { nodes: 3, edges: 2 }, limit }
+}
+
+test "a one-way move that the starts don't reach does no harm" {
+  expect hall_size(2, (1, 0), roomy) == Counts { nodes: 2, edges: 1 }
 }
