@@ -331,10 +331,10 @@ fn survey(
 
 // Tries the same moves again, and this time keeps them.
 fn Survey.build(self, moves: MoveTable, allows: fn(Transition) -> Bool) -> Graph<Pair, Move> {
-  claim result.direction is :directed and result.nodes == @pairs
+  claim result.direction == @direction and result.nodes == @pairs
   claim transitions(result) == moves.allowed(@pairs, allows)
 
-  var graph = Graph<Pair, Move>.new(:directed, @pairs)
+  var graph = Graph<Pair, Move>.new(@direction, @pairs)
   for node, from in @pairs {
     invariant transitions(graph) == moves.allowed(@pairs[..node], allows)
 
@@ -344,7 +344,7 @@ fn Survey.build(self, moves: MoveTable, allows: fn(Transition) -> Bool) -> Graph
         == moves.allowed(@pairs[..node], allows) + moves.all(from)[..at].filter(allows)
 
       step = moves.get(from, at)
-      if not allows(step) { continue }
+      if not allows(step) or @has_reverse(node, step, allows) { continue }
       to = @numbers.get(step.to) else panic("a rule has changed its answer")
       graph.join(node, to, step.move)
     }

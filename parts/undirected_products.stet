@@ -38,6 +38,34 @@ pub fn undirected_restricted_product_size<A: Owned, E: Owned, B: Owned, F: Owned
   survey_both_ways(moves, pairs, limit, allows_pair, allows_move).counts()
 }
 
+// Builds `restricted_product` as an undirected graph, with the same nodes in the same order. Each
+// move makes an edge with its ends and its origin, unless its reverse has already made one.
+//
+// Both originals have to be undirected, and the rules have to allow the reverse of each move that's
+// reached. That's checked last, after the starts and the size.
+pub fn undirected_restricted_product<A: Owned, E: Owned, B: Owned, F: Owned>(
+  left: Graph<A, E>,
+  right: Graph<B, F>,
+  kind: ProductKind,
+  starts: [(Int, Int)],
+  limit: Limit,
+  allows_pair: fn(Pair) -> Bool = any_pair,
+  allows_move: fn(Transition) -> Bool = any_move,
+) -> RestrictedProduct
+    fails DirectedOriginal | NoSuchNode | ForbiddenStart | TooLarge | OneWayMove {
+  if left.direction is :directed or right.direction is :directed { fail DirectedOriginal {} }
+  pairs = start_pairs(starts, left.nodes.size, right.nodes.size, allows_pair)
+  moves = MoveTable.of(left, right, kind)
+  found = survey_both_ways(moves, pairs, limit, allows_pair, allows_move)
+  graph = found.build(moves, step => allows_pair(step.to) and allows_move(step))
+  RestrictedProduct {
+    graph,
+    numbers: found.numbers,
+    left_count: left.nodes.size,
+    right_count: right.nodes.size,
+  }
+}
+
 // A prediction and a building both search by this, so they find the same and are refused alike.
 fn survey_both_ways(
   moves: MoveTable,

@@ -2,7 +2,7 @@ import graphops {
   Counts, ForbiddenStart, Graph, Limit, Motion, NoSuchNode, NotAWalk, Pair, ProductKind,
   RestrictedProduct, TooLarge, Transition, Walk, restricted_product, restricted_product_size,
 }
-import ./restrictions { Restriction, are_apart, junction, shares_no_edge }
+import ./restrictions { Restriction, are_apart, junction, moves_of, pairs_of, shares_no_edge }
 import ./samples { Sample, chain, is_walk, roomy, sample, wander }
 
 const no_room = Limit { nodes: 0, edges: 0 }
@@ -59,21 +59,6 @@ fn robots(floor: Sample, starts: [(Int, Int)], limit: Limit) -> RestrictedProduc
 
 fn star(leaves: Size) -> Sample {
   sample(:undirected, leaves + 1, List.filled_by(leaves, at => (0, at + 1)))
-}
-
-fn pairs_of(pairs: RestrictedProduct) -> List<(Size, Size)> {
-  pairs.graph.nodes.map(pair => (pair.left, pair.right))
-}
-
-// Each move's two nodes, and then the edge that it follows in the left and in the right.
-fn moves_of(pairs: RestrictedProduct) -> Text {
-  pairs.graph.edges
-    .map(edge => "{edge.from}→{edge.to} [{spell(edge.data.left)}, {spell(edge.data.right)}]")
-    .join(", ")
-}
-
-fn spell(motion: Motion) -> Text {
-  if motion is :follows(edge) { "{edge}" } else { "stays" }
 }
 
 test "an undirected map pairs with a directed automaton" {

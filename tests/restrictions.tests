@@ -15,6 +15,22 @@ pub fn shares_no_edge(step: Transition) -> Bool {
   not (step.move.left is :follows(a) and step.move.right is :follows(b) and a == b)
 }
 
+pub fn pairs_of(pairs: RestrictedProduct) -> List<(Size, Size)> {
+  pairs.graph.nodes.map(pair => (pair.left, pair.right))
+}
+
+// Each move's two nodes, and then the edge that it follows in the left and in the right.
+pub fn moves_of(pairs: RestrictedProduct) -> Text {
+  link = if pairs.graph.direction is :directed { "→" } else { "-" }
+  pairs.graph.edges
+    .map(edge => "{edge.from}{link}{edge.to} [{spell(edge.data.left)}, {spell(edge.data.right)}]")
+    .join(", ")
+}
+
+fn spell(motion: Motion) -> Text {
+  if motion is :follows(edge) { "{edge}" } else { "stays" }
+}
+
 // The seeds choose which pairs and moves are forbidden.
 pub data Restriction {
   a: Sketch,

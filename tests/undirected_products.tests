@@ -1,9 +1,10 @@
 import graphops {
   Counts, DirectedOriginal, Direction, ForbiddenStart, Limit, Move, NoSuchNode, OneWayMove, Pair,
-  TooLarge, Transition, undirected_restricted_product_size,
+  ProductKind, RestrictedProduct, TooLarge, Transition, Walk, restricted_product,
+  undirected_restricted_product, undirected_restricted_product_size,
 }
-import ./restrictions { are_apart, junction, shares_no_edge }
-import ./samples { chain, roomy }
+import ./restrictions { are_apart, junction, moves_of, pairs_of, shares_no_edge }
+import ./samples { chain, roomy, sample }
 
 const no_room = Limit { nodes: 0, edges: 0 }
 
@@ -14,14 +15,73 @@ fn robots_size(starts: [(Int, Int)], limit: Limit) -> Counts {
   )
 }
 
+fn robots(starts: [(Int, Int)], limit: Limit) -> RestrictedProduct {
+  floor = junction()
+  undirected_restricted_product(floor, floor, :strong, starts, limit, are_apart, shares_no_edge)
+}
+
+test "a move and its reverse share an edge, so the result joins other undirected graphs" {
+  hall = chain(:undirected, 1)
+  pairs = undirected_restricted_product(hall, hall, :strong, [(0, 0)], roomy)
+  expect pairs.graph.direction is :undirected
+  expect pairs_of(pairs) == [(0, 0), (1, 0), (0, 1), (1, 1)]
+  expect moves_of(pairs)
+    == "0-1 [0, stays], 0-2 [stays, 0], 0-3 [0, 0], 1-3 [stays, 0], 1-2 [0, 0], 2-3 [0, stays]"
+  expect graphops.union(pairs.graph, hall, roomy).graph.counts() == Counts { nodes: 6, edges: 7 }
+
+  directed = restricted_product(hall, hall, :strong, [(0, 0)], roomy).graph
+  expect directed.direction is :directed and directed.edges.size == 12
+}
+
+test "parallel edges stay apart, and a move from a pair to itself is one self-loop" {
+  left = sample(:undirected, 2, [(0, 1), (1, 0), (1, 1)])
+  right = sample(:undirected, 1, [(0, 0)])
+  singles = ["0-1 [0, stays], 0-1 [1, stays], 0-0 [stays, 0]", "1-1 [2, stays], 1-1 [stays, 0]"]
+  doubles = ["0-1 [0, 0], 0-1 [1, 0]", "1-1 [2, 0]"]
+
+  kind = each(ProductKind.all)
+  pairs = undirected_restricted_product(left, right, kind, [(0, 0)], roomy)
+  expect pairs_of(pairs) == [(0, 0), (1, 0)]
+  expect moves_of(pairs) == match kind {
+    :cartesian => "{singles[0]}, {singles[1]}"
+    :tensor => "{doubles[0]}, {doubles[1]}"
+    :strong => "{singles[0]}, {doubles[0]}, {singles[1]}, {doubles[1]}"
+  }
+}
+
+test "a walk that follows its edges backward translates" {
+  both = robots([(0, 2)], roomy)
+  expect both.graph.counts() == Counts { nodes: 12, edges: 18 }
+  expect both.node_of(2, 0) == 11
+
+  walk = both.graph.walk_through([11, 8, 4, 1, 0])
+  expect walk.edges == [14, 9, 4, 0]
+  (left, right) = both.translate(walk)
+  expect left == Walk { nodes: [2, 1, 3, 1, 0], edges: [1, 2, 2, 0] }
+  expect right == Walk { nodes: [0, 1, 2], edges: [0, 1] }
+}
+
 test "undirected edges are what count against the limit" {
-  expect robots_size([(0, 2)], Limit { nodes: 12, edges: 18 }) == Counts { nodes: 12, edges: 18 }
+  exact = Limit { nodes: 12, edges: 18 }
+  size = Counts { nodes: 12, edges: 18 }
+  expect robots_size([(0, 2)], exact) == size and robots([(0, 2)], exact).graph.counts() == size
 
   (limit, needed) = each(
     (Limit { nodes: 12, edges: 17 }, Counts { nodes: 12, edges: 18 }),
     (Limit { nodes: 11, edges: 18 }, Counts { nodes: 12, edges: 15 }),
   )
   expect robots_size([(0, 2)], limit) fails TooLarge { needed, limit }
+  expect robots([(0, 2)], limit) fails TooLarge { needed, limit }
+}
+
+test "an edge has the ends of the move that made it, and no starts make an empty graph" {
+  (hall, dot) = (chain(:undirected, 2), chain(:undirected, 0))
+  pairs = undirected_restricted_product(hall, dot, :cartesian, [(2, 0), (0, 0)], roomy)
+  expect pairs_of(pairs) == [(2, 0), (0, 0), (1, 0)]
+  expect moves_of(pairs) == "0-2 [1, stays], 1-2 [0, stays]"
+
+  empty = undirected_restricted_product(hall, dot, :cartesian, [], no_room).graph
+  expect empty.direction is :undirected and empty.counts() == Counts { nodes: 0, edges: 0 }
 }
 
 test "a directed original is reported before the starts are looked at" {
@@ -32,6 +92,9 @@ test "a directed original is reported before the starts are looked at" {
   expect undirected_restricted_product_size(
     left, right, :strong, starts, roomy,
   ) fails DirectedOriginal {}
+  expect undirected_restricted_product(
+    left, right, :strong, starts, roomy,
+  ) fails DirectedOriginal {}
 }
 
 test "a missing node is named, as in a directed result" {
@@ -40,17 +103,34 @@ test "a missing node is named, as in a directed result" {
     node: 7,
   }
 
+  expect undirected_restricted_product(hall, hall, :strong, [(0, 7)], roomy) fails NoSuchNode {
+    node: 7,
+  }
+
   expect robots_size([(1, 1), (0, 7), (9, 0)], no_room) fails NoSuchNode { node: 7 }
+  expect robots([(1, 1), (0, 7), (9, 0)], no_room) fails NoSuchNode { node: 7 }
 }
 
 test "a forbidden start is reported before the size, as in a directed result" {
   starts = [(0, 2), (0, 2), (1, 1), (3, 3)]
   expect robots_size(starts, no_room) fails ForbiddenStart { position: 2 }
+  expect robots(starts, no_room) fails ForbiddenStart { position: 2 }
 }
 
 // A hall of three nodes, in which one move is forbidden.
 fn hall_size(start: Int, forbidden: (Int, Int), limit: Limit) -> Counts {
   undirected_restricted_product_size(
+    chain(:undirected, 2),
+    chain(:undirected, 0),
+    :cartesian,
+    [(start, 0)],
+    limit,
+    allows_move: step => (Int(step.from.left), Int(step.to.left)) != forbidden,
+  )
+}
+
+fn hall_product(start: Int, forbidden: (Int, Int), limit: Limit) -> RestrictedProduct {
+  undirected_restricted_product(
     chain(:undirected, 2),
     chain(:undirected, 0),
     :cartesian,
@@ -68,13 +148,16 @@ test "a move that's allowed one way only is refused, once the size is known to f
   }
 
   expect hall_size(0, (1, 0), roomy) fails OneWayMove { step }
+  expect hall_product(0, (1, 0), roomy) fails OneWayMove { step }
   expect "{OneWayMove { step }}"
     == "a move from (0, 0) to (1, 0) is allowed one way only, so the result can't be undirected"
 
-  limit = Limit { nodes: 3, edges: 1 }
-  expect hall_size(0, (1, 0), limit) fails TooLarge { needed: Counts { nodes: 3, edges: 2 }, limit }
+  (limit, needed) = (Limit { nodes: 3, edges: 1 }, Counts { nodes: 3, edges: 2 })
+  expect hall_size(0, (1, 0), limit) fails TooLarge { needed, limit }
+  expect hall_product(0, (1, 0), limit) fails TooLarge { needed, limit }
 }
 
 test "a one-way move that the starts don't reach does no harm" {
   expect hall_size(2, (1, 0), roomy) == Counts { nodes: 2, edges: 1 }
+  expect moves_of(hall_product(2, (1, 0), roomy)) == "0-1 [1, stays]"
 }
