@@ -232,8 +232,7 @@ fn check_size(given: Restriction, most_nodes: u8, most_edges: u8) {
   }
 }
 
-fn check_walk(given: Restriction, choices: [u8]) {
-  pairs = given.build(roomy)
+fn check_walk(given: Restriction, pairs: RestrictedProduct, choices: [u8]) {
   walk = wander(pairs.graph, choices) else return
   (left, right) = pairs.translate(walk)
   expect is_walk(given.left(), left) and is_walk(given.right(), right)
@@ -272,8 +271,11 @@ test "a walk in a restricted product is a walk in each original" (
   seed: u64,
   choices: List<u8>,
 ) {
-  check_walk(given, choices)
-  check_walk(Restriction.busy(seed), choices)
+  for directed in [given, Restriction.busy(seed)] {
+    check_walk(directed, directed.build(roomy), choices)
+    undirected = directed.undirected(is_symmetric: true)
+    check_walk(undirected, undirected.build_undirected(roomy), choices)
+  }
 }
 
 test "busy restrictions often reach many pairs, and often leave many out" {

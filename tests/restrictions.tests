@@ -1,7 +1,7 @@
 // Fixed and generated arguments for a restricted product, and a plain definition of its result.
 import graphops {
-  Counts, Direction, Edge, ForbiddenStart, Limit, Motion, Move, NoSuchNode, Pair, ProductKind,
-  RestrictedProduct, TooLarge, Transition,
+  Counts, DirectedOriginal, Direction, Edge, ForbiddenStart, Limit, Motion, Move, NoSuchNode,
+  OneWayMove, Pair, ProductKind, RestrictedProduct, TooLarge, Transition,
 }
 import random
 import ./samples { Sample, Sketch, arcs_of, sample }
@@ -31,7 +31,8 @@ fn spell(motion: Motion) -> Text {
   if motion is :follows(edge) { "{edge}" } else { "stays" }
 }
 
-// The seeds choose which pairs and moves are forbidden.
+// The seeds choose which pairs and moves are forbidden. A symmetric rule treats a move and its
+// reverse alike.
 pub data Restriction {
   a: Sketch,
   b: Sketch,
@@ -40,6 +41,7 @@ pub data Restriction {
   picks: List<(u8, u8)>,
   pair_seed: u8,
   move_seed: u8,
+  is_symmetric: Bool = false,
 } where picks.size <= 4
 
 // Generated values lean so small that a search seldom gets far. These have well-joined graphs.
@@ -54,6 +56,10 @@ pub fn Restriction.busy(seed: u64) -> Restriction {
     pair_seed: u8(rng.below(256)),
     move_seed: u8(rng.below(256)),
   }
+}
+
+pub fn Restriction.undirected(self, is_symmetric: Bool) -> Restriction {
+  Restriction { ..self, directions: (:undirected, :undirected), is_symmetric }
 }
 
 fn byte_pairs(edit rng: random.Rng, count: Size) -> List<(u8, u8)> {
@@ -78,7 +84,9 @@ pub fn Restriction.allows_pair(self, pair: Pair) -> Bool {
 pub fn Restriction.allows_move(self, step: Transition) -> Bool {
   Transition { from, move, to } = step
   edges = [move.left, move.right].map(motion => if motion is :follows(edge) { edge } else { 99 })
-  mostly(@move_seed, [from.left, from.right, edges[0], edges[1], to.left, to.right])
+  is_flipped = @is_symmetric and (to.left, to.right) < (from.left, from.right)
+  (a, b) = if is_flipped { (to, from) } else { (from, to) }
+  mostly(@move_seed, [a.left, a.right, edges[0], edges[1], b.left, b.right])
 }
 
 // True about four times in five.
@@ -113,6 +121,32 @@ pub fn Restriction.build(self, limit: Limit) -> RestrictedProduct
   )
 }
 
+pub fn Restriction.undirected_size(self, limit: Limit) -> Counts
+    fails DirectedOriginal | NoSuchNode | ForbiddenStart | TooLarge | OneWayMove {
+  graphops.undirected_restricted_product_size(
+    @left(),
+    @right(),
+    @kind,
+    @starts(),
+    limit,
+    pair => @allows_pair(pair),
+    step => @allows_move(step),
+  )
+}
+
+pub fn Restriction.build_undirected(self, limit: Limit) -> RestrictedProduct
+    fails DirectedOriginal | NoSuchNode | ForbiddenStart | TooLarge | OneWayMove {
+  graphops.undirected_restricted_product(
+    @left(),
+    @right(),
+    @kind,
+    @starts(),
+    limit,
+    pair => @allows_pair(pair),
+    step => @allows_move(step),
+  )
+}
+
 // `history` has the counts after each start and each edge.
 pub data Definition { nodes: List<Pair>, edges: List<Edge<Move>>, history: List<Counts> }
 
@@ -137,6 +171,28 @@ pub fn Restriction.by_definition(self) -> Definition {
   }
 
   Definition { nodes, edges, history }
+}
+
+// Each move of a directed result becomes an edge, unless its reverse was found earlier.
+pub fn Definition.undirected(self) -> Definition {
+  start_count = @history.size - @edges.size
+  var edges = List<Edge<Move>>(), history = copy @history[..start_count]
+  for at, edge in @edges {
+    if not @edges[..at].has(backward(edge)) { edges.push(edge) }
+    history.push(Counts { nodes: @history[start_count + at].nodes, edges: edges.size })
+  }
+
+  Definition { nodes: @nodes, edges, history }
+}
+
+// The first move of a directed result whose reverse isn't in it.
+pub fn Definition.first_one_way(self) -> Transition? {
+  edge = try @edges.first_where(edge => not @edges.has(backward(edge)))
+  Transition { from: @nodes[edge.from], move: edge.data, to: @nodes[edge.to] }
+}
+
+fn backward(edge: Edge<Move>) -> Edge<Move> {
+  Edge { from: edge.to, to: edge.from, data: edge.data }
 }
 
 fn moves_in_order(left: Sample, right: Sample, kind: ProductKind, from: Pair) -> List<Transition> {

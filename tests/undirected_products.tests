@@ -3,8 +3,8 @@ import graphops {
   ProductKind, RestrictedProduct, TooLarge, Transition, Walk, restricted_product,
   undirected_restricted_product, undirected_restricted_product_size,
 }
-import ./restrictions { are_apart, junction, moves_of, pairs_of, shares_no_edge }
-import ./samples { chain, roomy, sample }
+import ./restrictions { Restriction, are_apart, junction, moves_of, pairs_of, shares_no_edge }
+import ./samples { arcs_of, chain, roomy, sample }
 
 const no_room = Limit { nodes: 0, edges: 0 }
 
@@ -160,4 +160,72 @@ test "a move that's allowed one way only is refused, once the size is known to f
 test "a one-way move that the starts don't reach does no harm" {
   expect hall_size(2, (1, 0), roomy) == Counts { nodes: 2, edges: 1 }
   expect moves_of(hall_product(2, (1, 0), roomy)) == "0-1 [1, stays]"
+}
+
+fn check_graph(given: Restriction) {
+  pairs = given.build_undirected(roomy)
+  expected = given.by_definition().undirected()
+  expect pairs.graph.direction is :undirected
+  expect pairs.graph.nodes == expected.nodes and pairs.graph.edges == expected.edges
+
+  directed = given.build(roomy)
+  expect pairs.graph.nodes == directed.graph.nodes
+  for left in 0..given.a.node_count {
+    for right in 0..given.b.node_count {
+      expect pairs.node_of(left, right) == directed.node_of(left, right)
+    }
+  }
+}
+
+test "an undirected restricted product matches its definition, and has the directed one's nodes" (
+  given: Restriction,
+  seed: u64,
+) {
+  check_graph(given.undirected(is_symmetric: true))
+  check_graph(Restriction.busy(seed).undirected(is_symmetric: true))
+}
+
+fn check_refusals(given: Restriction, most_nodes: u8, most_edges: u8) {
+  directed = given.by_definition()
+  expected = directed.undirected()
+  size = Counts { nodes: expected.nodes.size, edges: expected.edges.size }
+  for limit in [
+    Limit { nodes: expected.nodes.size, edges: expected.edges.size },
+    Limit { ..roomy, nodes: max(expected.nodes.size - 1, 0) },
+    Limit { ..roomy, edges: max(expected.edges.size - 1, 0) },
+    Limit { nodes: Int(most_nodes) % 16, edges: Int(most_edges) % 64 },
+  ] {
+    over = expected.history.first_where(it => it.nodes > limit.nodes or it.edges > limit.edges)
+    if over is some(needed) {
+      expect given.undirected_size(limit) fails TooLarge { needed, limit }
+      expect given.build_undirected(limit) fails TooLarge { needed, limit }
+    } else if directed.first_one_way() is some(step) {
+      expect given.undirected_size(limit) fails OneWayMove { step }
+      expect given.build_undirected(limit) fails OneWayMove { step }
+    } else {
+      expect given.undirected_size(limit) == size
+      expect given.build_undirected(limit).graph.counts() == size
+    }
+  }
+}
+
+test "it's refused exactly when it's over the limit, or else has a one-way move" (
+  given: Restriction,
+  seed: u64,
+  most_nodes: u8,
+  most_edges: u8,
+) {
+  for is_symmetric in [true, false] {
+    check_refusals(given.undirected(is_symmetric), most_nodes, most_edges)
+    check_refusals(Restriction.busy(seed).undirected(is_symmetric), most_nodes, most_edges)
+  }
+}
+
+test "whatever the rules, no edge can be followed in a way that they forbid" (given: Restriction) {
+  rules = given.undirected(is_symmetric: false)
+  graph = (rules.build_undirected(roomy) catch OneWayMove(_) { return }).graph
+  for (from, to, edge) in arcs_of(graph) {
+    step = Transition { from: graph.nodes[from], move: graph.edges[edge].data, to: graph.nodes[to] }
+    expect rules.allows_pair(step.to) and rules.allows_move(step)
+  }
 }

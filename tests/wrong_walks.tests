@@ -72,6 +72,15 @@ test "a restricted product refuses a walk at its first wrong step" (
   expect pairs.translate(walk) fails NotAWalk { position }
 }
 
+test "an undirected restricted product refuses a walk at its first wrong step" (
+  given: Restriction,
+  slip: Slip,
+) {
+  pairs = given.undirected(is_symmetric: true).build_undirected(roomy)
+  (walk, position) = wrong_walk(pairs.graph, slip) else return
+  expect pairs.translate(walk) fails NotAWalk { position }
+}
+
 test "a power refuses a walk at its first wrong step" (
   sketch: Sketch,
   direction: Direction,
