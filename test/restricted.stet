@@ -1,7 +1,8 @@
 // Checks that a restricted product's time doesn't go by the whole product, which has 10^8 pairs or
 // more in each case.
 import graphops {
-  Counts, Graph, Limit, Pair, TooLarge, restricted_product, restricted_product_size,
+  Counts, Graph, Limit, Pair, TooLarge, Transition, restricted_product, restricted_product_size,
+  undirected_restricted_product, undirected_restricted_product_size,
 }
 
 const many = 100_000
@@ -51,15 +52,47 @@ fn check_chains() {
   })
 }
 
+fn are_near(pair: Pair) -> Bool {
+  rows = (pair.left / 100 - pair.right / 100).abs()
+  1 <= rows + (pair.left % 100 - pair.right % 100).abs() <= 2
+}
+
+fn shares_no_edge(step: Transition) -> Bool {
+  not (step.move.left is :follows(a) and step.move.right is :follows(b) and a == b)
+}
+
 fn check_robots() {
   floor = graphops.product(chain(100), chain(100), :cartesian, roomy).graph
   check("two robots on a floor", () => {
-    robots = restricted_product(floor, floor, :strong, [(0, 1)], roomy, pair => {
-      rows = (pair.left / 100 - pair.right / 100).abs()
-      1 <= rows + (pair.left % 100 - pair.right % 100).abs() <= 2
-    })
-
+    robots = restricted_product(floor, floor, :strong, [(0, 1)], roomy, are_near)
     robots.graph.nodes.size == 118_004
+  })
+
+  exact = Limit { nodes: 118_004, edges: 741_688 }
+  size = Counts { nodes: 118_004, edges: 741_688 }
+  check("two robots, undirected and predicted", () => {
+    undirected_restricted_product_size(
+      floor,
+      floor,
+      :strong,
+      [(0, 1)],
+      exact,
+      are_near,
+      shares_no_edge,
+    ) == size
+  })
+
+  check("two robots, undirected and built", () => {
+    robots = undirected_restricted_product(
+      floor,
+      floor,
+      :strong,
+      [(0, 1)],
+      exact,
+      are_near,
+      shares_no_edge,
+    )
+    robots.graph.counts() == size
   })
 }
 
@@ -77,6 +110,14 @@ fn check_hubs() {
 
   check("two hubs, built", () => {
     _ = restricted_product(hub, hub, :tensor, [(0, 0)], limit) catch TooLarge(_) { return true }
+    false
+  })
+
+  check("two hubs, undirected", () => {
+    _ = undirected_restricted_product(hub, hub, :tensor, [(0, 0)], limit) catch TooLarge(_) {
+      return true
+    }
+
     false
   })
 }
