@@ -29,4 +29,5 @@ part proofs/merge_lemmas
 part proofs/search_lemmas
 part proofs/leg_lemmas
 part proofs/move_lemmas
+part proofs/edge_lemmas
 part proofs/reach_lemmas

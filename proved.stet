@@ -54,6 +54,25 @@ pub fn product_by_sets(
   )
 }
 
+pub fn undirected_product_by_sets(
+  left: Graph<Int, Int>,
+  right: Graph<Int, Int>,
+  kind: ProductKind,
+  starts: [(Int, Int)],
+  limit: Limit,
+  allowed: Allowed,
+) -> RestrictedProduct {
+  graphops.undirected_restricted_product(
+    left,
+    right,
+    kind,
+    starts,
+    limit,
+    pair => allowed.pairs.has(pair),
+    step => allowed.moves.has(step),
+  )
+}
+
 // A translation's claims are about any original that its graph comes from. These show that they do
 // apply to the graphs that a caller passed in.
 pub fn walk_behind_quotient(
@@ -97,4 +116,18 @@ pub fn walks_behind_restricted_product(
   claim if succeeds { left.has_walk(result.0) and right.has_walk(result.1) }
 
   product_by_sets(left, right, kind, starts, limit, allowed).translate(walk)
+}
+
+pub fn walks_behind_undirected_product(
+  left: Graph<Int, Int>,
+  right: Graph<Int, Int>,
+  kind: ProductKind,
+  starts: [(Int, Int)],
+  limit: Limit,
+  allowed: Allowed,
+  walk: Walk,
+) -> (Walk, Walk) {
+  claim if succeeds { left.has_walk(result.0) and right.has_walk(result.1) }
+
+  undirected_product_by_sets(left, right, kind, starts, limit, allowed).translate(walk)
 }

@@ -71,10 +71,11 @@ pub fn restricted_product<A: Owned, E: Owned, B: Owned, F: Owned>(
     succeeds
   }
 
-  // Any graph with all that's reached is at least as large as a refusal says.
+  // Any directed graph with all that's reached is at least as large as a refusal says.
   claim if fails TooLarge(refusal) {
     refusal.limit == limit and not limit.allows(refusal.needed) and every whole: Graph<Pair, Move> {
-      if has_all_reached(whole, left, right, kind, starts, allows_pair, allows_move) {
+      if whole.direction is :directed
+          and has_all_reached(whole, left, right, kind, starts, allows_pair, allows_move) {
         refusal.needed.nodes <= whole.nodes.size and refusal.needed.edges <= whole.edges.size
       }
     }
@@ -96,9 +97,16 @@ pub fn restricted_product<A: Owned, E: Owned, B: Owned, F: Owned>(
 
   found = survey_by_rules(moves, pairs, :directed, limit, allows_pair, allows_move)
   graph = found.build(moves, step => allows_pair(step.to) and allows_move(step))
-  proof allowed_moves_are_listed(
+  proof edges_are_listed(
     moves,
     found.pairs,
+    :directed,
+    step => allows_pair(step.to) and allows_move(step),
+  )
+  proof edges_cover(
+    moves,
+    found.pairs,
+    :directed,
     step => allows_pair(step.to) and allows_move(step),
   )
   proof edges_reach(moves, graph, pairs, step => allows_pair(step.to) and allows_move(step))
@@ -156,7 +164,7 @@ pub spec fn has_all_reached<A: Owned, E: Owned, B: Owned, F: Owned>(
           and step.is_in_product(left, right, kind)
           and allows_pair(step.to)
           and allows_move(step) {
-        transitions(graph).has(step)
+        has_move(transitions(graph), graph.direction, step)
       }
     }
 }
@@ -184,6 +192,11 @@ pub spec fn has_only_reached<A: Owned, E: Owned, B: Owned, F: Owned>(
     }
 }
 
+// Whether one of these edges can be followed to make the move.
+pub spec fn has_move(edges: [Transition], direction: Direction, step: Transition) -> Bool {
+  edges.has(step) or (direction is :undirected and edges.has(step.reversed()))
+}
+
 pub spec fn transitions(graph: Graph<Pair, Move>) -> [Transition] {
   graph.edges.map(edge => Transition {
     from: graph.nodes[edge.from],
@@ -205,6 +218,15 @@ fn survey_by_rules(
   allows_pair: fn(Pair) -> Bool,
   allows_move: fn(Transition) -> Bool,
 ) -> Survey fails TooLarge {
+  claim if succeeds {
+    result.edge_count
+      == moves.edges(
+        result.pairs,
+        direction,
+        step => allows_pair(step.to) and allows_move(step),
+      ).size
+  }
+
   survey(moves, starts, step => allows_pair(step.to) and allows_move(step), direction, limit)
 }
 
@@ -258,6 +280,9 @@ fn Survey.counts(self) -> Counts { Counts { nodes: @pairs.size, edges: @edge_cou
 // Whether an allowed move from this node shares the edge of its reverse. Each earlier node has
 // tried all its moves, so this needs no record of the edges.
 fn Survey.has_reverse(self, node: Size, step: Transition, allows: fn(Transition) -> Bool) -> Bool {
+  proved require node <= @pairs.size
+  claim result == is_shared(step, @pairs[..node], @direction, allows)
+
   @direction is :undirected
     and @numbers.get(step.to) is some(to)
     and to < node
@@ -273,17 +298,18 @@ fn survey(
   limit: Limit,
 ) -> Survey fails TooLarge {
   claim if succeeds {
-    limit.allows(result.counts())
-      and result.edge_count == moves.allowed(result.pairs, allows).size
+    result.direction == direction
+      and limit.allows(result.counts())
+      and result.edge_count == moves.edges(result.pairs, direction, allows).size
       and moves.reaches(result.pairs, starts, allows)
       and (every start in starts { result.pairs.has(start) })
-      and every step in moves.allowed(result.pairs, allows) { result.pairs.has(step.to) }
+      and every step in moves.edges(result.pairs, direction, allows) { result.pairs.has(step.to) }
   }
 
   claim if fails TooLarge(refusal) {
     refusal.limit == limit
       and not limit.allows(refusal.needed)
-      and moves.needs(refusal.needed, starts, allows)
+      and moves.needs(refusal.needed, direction, starts, allows)
   }
 
   var found = Survey { direction }
@@ -299,7 +325,7 @@ fn survey(
   var node: Size = 0
   while node < found.pairs.size {
     invariant node <= found.pairs.size and limit.allows(found.counts())
-    invariant found.edge_count == moves.allowed(found.pairs[..node], allows).size
+    invariant found.edge_count == moves.edges(found.pairs[..node], direction, allows).size
 
     from = found.pairs[node]
     spec earlier = found.pairs[..node]
@@ -309,9 +335,12 @@ fn survey(
         and found.pairs[node] == from
       invariant moves.reaches(found.pairs, starts, allows)
       invariant found.edge_count
-        == moves.allowed(earlier, allows).size + moves.all(from)[..at].filter(allows).size
-      invariant every step in moves.allowed(earlier, allows) { found.pairs.has(step.to) }
-      invariant every step in moves.all(from)[..at].filter(allows) { found.pairs.has(step.to) }
+        == moves.edges(earlier, direction, allows).size
+          + new_edges(moves.all(from)[..at], earlier, direction, allows).size
+      invariant every step in moves.edges(earlier, direction, allows) { found.pairs.has(step.to) }
+      invariant every step in new_edges(moves.all(from)[..at], earlier, direction, allows) {
+        found.pairs.has(step.to)
+      }
 
       step = moves.get(from, at)
       if not allows(step) or found.has_reverse(node, step, allows) { continue }
@@ -321,9 +350,8 @@ fn survey(
       limit.check(found.counts())
     }
 
+    proof edges_grow(moves, found.pairs, direction, allows, node)
     node += 1
-    prove moves.allowed(found.pairs[..node], allows)
-      == moves.allowed(earlier, allows) + moves.all(from).filter(allows)
   }
 
   found
@@ -332,16 +360,18 @@ fn survey(
 // Tries the same moves again, and this time keeps them.
 fn Survey.build(self, moves: MoveTable, allows: fn(Transition) -> Bool) -> Graph<Pair, Move> {
   claim result.direction == @direction and result.nodes == @pairs
-  claim transitions(result) == moves.allowed(@pairs, allows)
+  claim transitions(result) == moves.edges(@pairs, @direction, allows)
 
   var graph = Graph<Pair, Move>.new(@direction, @pairs)
   for node, from in @pairs {
-    invariant transitions(graph) == moves.allowed(@pairs[..node], allows)
+    invariant transitions(graph) == moves.edges(@pairs[..node], @direction, allows)
 
     proof moves_differ(moves, from)
+    proof edges_grow(moves, @pairs, @direction, allows, node)
     for at in 0..moves.count(from) {
       invariant transitions(graph)
-        == moves.allowed(@pairs[..node], allows) + moves.all(from)[..at].filter(allows)
+        == moves.edges(@pairs[..node], @direction, allows)
+          + new_edges(moves.all(from)[..at], @pairs[..node], @direction, allows)
 
       step = moves.get(from, at)
       if not allows(step) or @has_reverse(node, step, allows) { continue }

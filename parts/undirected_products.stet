@@ -53,11 +53,99 @@ pub fn undirected_restricted_product<A: Owned, E: Owned, B: Owned, F: Owned>(
   allows_move: fn(Transition) -> Bool = any_move,
 ) -> RestrictedProduct
     fails DirectedOriginal | NoSuchNode | ForbiddenStart | TooLarge | OneWayMove {
+  claim if succeeds {
+    result.graph.direction is :undirected and is_part_of_product(result.graph, left, right)
+  }
+
+  claim if succeeds {
+    has_all_reached(result.graph, left, right, kind, starts, allows_pair, allows_move)
+      and has_only_reached(result.graph, left, right, kind, starts, allows_pair, allows_move)
+  }
+
+  // Following an edge backward makes a move that's allowed, and that has no other edge.
+  claim if succeeds {
+    every step in transitions(result.graph) {
+      allows_move(step.reversed())
+        and (step.from == step.to or not transitions(result.graph).has(step.reversed()))
+    }
+  }
+
+  claim if succeeds { result.graph.is_within(limit) }
+  claim if succeeds {
+    result.graph.counts() == undirected_restricted_product_size(
+      left, right, kind, starts, limit, allows_pair, allows_move,
+    )
+  }
+
+  claim if undirected_restricted_product_size(
+    left, right, kind, starts, limit, allows_pair, allows_move,
+  ) returns _ {
+    succeeds
+  }
+
+  // Any undirected graph with all that's reached is at least as large as a refusal says.
+  claim if fails TooLarge(refusal) {
+    refusal.limit == limit and not limit.allows(refusal.needed) and every whole: Graph<Pair, Move> {
+      if whole.direction is :undirected
+          and has_all_reached(whole, left, right, kind, starts, allows_pair, allows_move) {
+        refusal.needed.nodes <= whole.nodes.size and refusal.needed.edges <= whole.edges.size
+      }
+    }
+  }
+
+  // The move really is allowed one way only, and any graph with all that's reached has its pair.
+  claim if fails OneWayMove(refusal) {
+    refusal.step.is_in_product(left, right, kind)
+      and allows_pair(refusal.step.to)
+      and allows_move(refusal.step)
+      and not allows_move(refusal.step.reversed())
+      and every whole: Graph<Pair, Move> {
+        if has_all_reached(whole, left, right, kind, starts, allows_pair, allows_move) {
+          whole.nodes.has(refusal.step.from)
+        }
+      }
+  }
+
+  claim (fails DirectedOriginal) == (left.direction is :directed or right.direction is :directed)
+  claim (fails NoSuchNode)
+    == (not (fails DirectedOriginal)
+      and any (a, b) in starts { not left.has_node(a) or not right.has_node(b) })
+  claim (fails ForbiddenStart)
+    == (not (fails DirectedOriginal)
+      and not (fails NoSuchNode)
+      and any (a, b) in starts { not allows_pair(Pair { left: a, right: b }) })
+  claim if fails { Survey.build never called }
+
   if left.direction is :directed or right.direction is :directed { fail DirectedOriginal {} }
   pairs = start_pairs(starts, left.nodes.size, right.nodes.size, allows_pair)
   moves = MoveTable.of(left, right, kind)
+  prove every step: Transition {
+    moves.all(step.from).has(step) == step.is_in_product(left, right, kind)
+  } by {
+    moves_are_listed(moves, left, right, kind, step)
+  }
+
+  proof moves_go_both_ways(moves, left, right, kind)
   found = survey_both_ways(moves, pairs, limit, allows_pair, allows_move)
   graph = found.build(moves, step => allows_pair(step.to) and allows_move(step))
+  proof edges_are_listed(
+    moves,
+    found.pairs,
+    :undirected,
+    step => allows_pair(step.to) and allows_move(step),
+  )
+  proof edges_cover(
+    moves,
+    found.pairs,
+    :undirected,
+    step => allows_pair(step.to) and allows_move(step),
+  )
+  proof edges_reach(moves, graph, pairs, step => allows_pair(step.to) and allows_move(step))
+  prove every step in transitions(graph) {
+    step.is_in_product(left, right, kind) and allows_pair(step.to) and allows_move(step)
+  }
+
+  proof steps_are_real(graph, left, right, kind, pairs)
   RestrictedProduct {
     graph,
     numbers: found.numbers,
@@ -75,6 +163,12 @@ fn survey_both_ways(
   allows_move: fn(Transition) -> Bool,
 ) -> Survey fails TooLarge | OneWayMove {
   found = survey_by_rules(moves, starts, :undirected, limit, allows_pair, allows_move)
+  proof all_pairs_are_needed(
+    moves,
+    found.pairs,
+    starts,
+    step => allows_pair(step.to) and allows_move(step),
+  )
   check_reverses(moves, found.pairs, step => allows_pair(step.to) and allows_move(step))
   found
 }
@@ -82,7 +176,23 @@ fn survey_both_ways(
 // Fails for the first allowed move from these pairs whose reverse is forbidden.
 fn check_reverses(moves: MoveTable, pairs: [Pair], allows: fn(Transition) -> Bool)
     fails OneWayMove {
+  claim if succeeds {
+    every from in pairs {
+      every step in moves.all(from) {
+        if allows(step) { allows(step.reversed()) }
+      }
+    }
+  }
+
+  claim if fails OneWayMove(refusal) {
+    pairs.has(refusal.step.from)
+      and moves.all(refusal.step.from).has(refusal.step)
+      and allows(refusal.step)
+      and not allows(refusal.step.reversed())
+  }
+
   for from in pairs {
+    proof moves_differ(moves, from)
     for at in 0..moves.count(from) {
       step = moves.get(from, at)
       if allows(step) and not allows(step.reversed()) { fail OneWayMove { step } }

@@ -2,11 +2,6 @@
 
 part of graphops
 
-// The allowed moves from each pair in turn.
-spec fn MoveTable.allowed(self, pairs: [Pair], allows: fn(Transition) -> Bool) -> [Transition] {
-  pairs.flat_map(from => @all(from).filter(allows))
-}
-
 // Each pair is a start, or an allowed move leads to it from an earlier one.
 spec fn MoveTable.reaches(
   self,
@@ -30,7 +25,7 @@ spec fn MoveTable.stays_in(
 ) -> Bool {
   (every start in starts { whole.nodes.has(start) }) and every step: Transition {
     if whole.nodes.has(step.from) and @all(step.from).has(step) and allows(step) {
-      transitions(whole).has(step)
+      has_move(transitions(whole), whole.direction, step)
     }
   }
 }
@@ -38,67 +33,15 @@ spec fn MoveTable.stays_in(
 spec fn MoveTable.needs(
   self,
   counts: Counts,
+  direction: Direction,
   starts: [Pair],
   allows: fn(Transition) -> Bool,
 ) -> Bool {
   every whole: Graph<Pair, Move> {
-    if @stays_in(whole, starts, allows) {
+    if whole.direction == direction and @stays_in(whole, starts, allows) {
       counts.nodes <= whole.nodes.size and counts.edges <= whole.edges.size
     }
   }
-}
-
-// This is only proved for rules that can't panic, such as those in proved.stet. A script here whose
-// rule indexes a list may fail it.
-proof fn allowed_move_is_listed(
-  moves: MoveTable,
-  pairs: [Pair],
-  allows: fn(Transition) -> Bool,
-  step: Transition,
-) {
-  decreases pairs.size
-  claim moves.allowed(pairs, allows).has(step)
-    == (pairs.has(step.from) and moves.all(step.from).has(step) and allows(step))
-
-  if pairs.last() is some(from) {
-    earlier = pairs[..pairs.size - 1]
-    allowed_move_is_listed(moves, earlier, allows, step)
-    moves_differ(moves, from)
-
-    // The last pair adds its own moves, and no others.
-    prove moves.allowed(pairs, allows)
-      == moves.allowed(earlier, allows) + moves.all(from).filter(allows)
-  }
-}
-
-proof fn allowed_moves_differ(moves: MoveTable, pairs: [Pair], allows: fn(Transition) -> Bool) {
-  require pairs.all_distinct(pair => pair)
-  decreases pairs.size
-  claim moves.allowed(pairs, allows).all_distinct(step => step)
-
-  if pairs.last() is some(from) {
-    earlier = pairs[..pairs.size - 1]
-    allowed_moves_differ(moves, earlier, allows)
-    moves_differ(moves, from)
-    prove moves.allowed(pairs, allows)
-      == moves.allowed(earlier, allows) + moves.all(from).filter(allows)
-    prove every step in moves.allowed(earlier, allows) { step.from != from } by {
-      allowed_move_is_listed(moves, earlier, allows, step)
-    }
-  }
-}
-
-proof fn allowed_moves_are_listed(moves: MoveTable, pairs: [Pair], allows: fn(Transition) -> Bool) {
-  require pairs.all_distinct(pair => pair)
-  claim moves.allowed(pairs, allows).all_distinct(step => step)
-  claim every step: Transition {
-    moves.allowed(pairs, allows).has(step)
-      == (pairs.has(step.from) and moves.all(step.from).has(step) and allows(step))
-  } by {
-    allowed_move_is_listed(moves, pairs, allows, step)
-  }
-
-  allowed_moves_differ(moves, pairs, allows)
 }
 
 proof fn reached_pairs_are_in(
@@ -126,6 +69,22 @@ proof fn reached_pairs_are_in(
   }
 }
 
+proof fn all_pairs_are_needed(
+  moves: MoveTable,
+  pairs: [Pair],
+  starts: [Pair],
+  allows: fn(Transition) -> Bool,
+) {
+  require moves.reaches(pairs, starts, allows)
+  claim every whole: Graph<Pair, Move> {
+    if moves.stays_in(whole, starts, allows) {
+      every pair in pairs { whole.nodes.has(pair) }
+    }
+  } by {
+    reached_pairs_are_in(moves, pairs, starts, allows, whole, pairs.size)
+  }
+}
+
 proof fn starts_are_needed(
   moves: MoveTable,
   found: Survey,
@@ -133,7 +92,7 @@ proof fn starts_are_needed(
   allows: fn(Transition) -> Bool,
 ) {
   require found.edge_count == 0 and every pair in found.pairs { starts.has(pair) }
-  claim moves.needs(found.counts(), starts, allows)
+  claim moves.needs(found.counts(), found.direction, starts, allows)
 
   prove every whole: Graph<Pair, Move> {
     if moves.stays_in(whole, starts, allows) { found.pairs.size <= whole.nodes.size }
@@ -154,23 +113,28 @@ proof fn found_is_needed(
   require 0 <= node < found.pairs.size and 0 <= tried <= moves.all(found.pairs[node]).size
   require moves.reaches(found.pairs, starts, allows)
   require found.edge_count
-    == moves.allowed(found.pairs[..node], allows).size
-      + moves.all(found.pairs[node])[..tried].filter(allows).size
-  claim moves.needs(found.counts(), starts, allows)
+    == moves.edges(found.pairs[..node], found.direction, allows).size
+      + new_edges(
+        moves.all(found.pairs[node])[..tried],
+        found.pairs[..node],
+        found.direction,
+        allows,
+      ).size
+  claim moves.needs(found.counts(), found.direction, starts, allows)
 
-  steps = moves.allowed(found.pairs[..node + 1], allows)
-  prove steps
-    == moves.allowed(found.pairs[..node], allows) + moves.all(found.pairs[node]).filter(allows)
+  (direction, earlier) = (found.direction, found.pairs[..node])
+  steps = moves.edges(found.pairs[..node + 1], direction, allows)
+  edges_grow(moves, found.pairs, direction, allows, node)
   prove found.edge_count <= steps.size
-  allowed_moves_are_listed(moves, found.pairs[..node + 1], allows)
+  edges_are_listed(moves, found.pairs[..node + 1], direction, allows)
   prove every whole: Graph<Pair, Move> {
-    if moves.stays_in(whole, starts, allows) {
+    if whole.direction == direction and moves.stays_in(whole, starts, allows) {
       found.pairs.size <= whole.nodes.size and steps.size <= whole.edges.size
     }
   } by {
     reached_pairs_are_in(moves, found.pairs, starts, allows, whole, found.pairs.size)
     pigeonhole(found.pairs, pair => pair, whole.nodes)
-    pigeonhole(steps, step => step, transitions(whole))
+    each_needs_an_edge(steps, transitions(whole), direction)
   }
 }
 
@@ -188,15 +152,19 @@ proof fn edges_reach(
   allows: fn(Transition) -> Bool,
 ) {
   require graph.nodes.all_distinct(pair => pair) and moves.reaches(graph.nodes, starts, allows)
-  require transitions(graph) == moves.allowed(graph.nodes, allows)
+  require transitions(graph) == moves.edges(graph.nodes, graph.direction, allows)
   claim grows_from(graph, starts)
 
-  prove every from in graph.nodes {
+  prove every node, from in graph.nodes {
     every step in moves.all(from) {
-      step.from == from and if allows(step) { transitions(graph).has(step) }
+      step.from == from
+        and if allows(step) and not graph.nodes[..node].has(step.to) {
+          transitions(graph).has(step)
+        }
     }
   } by {
     moves_differ(moves, from)
+    new_edges_are_kept(moves, graph.nodes, graph.direction, allows, node)
   }
 }
 
@@ -207,7 +175,9 @@ proof fn steps_are_real<A: Owned, E: Owned, B: Owned, F: Owned>(
   kind: ProductKind,
   starts: [Pair],
 ) {
-  require graph.direction is :directed and grows_from(graph, starts)
+  require graph.direction is :directed
+    or (left.direction is :undirected and right.direction is :undirected)
+  require grows_from(graph, starts)
   require every start in starts {
     start.left < left.nodes.size and start.right < right.nodes.size
   }
