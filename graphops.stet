@@ -31,3 +31,4 @@ part proofs/leg_lemmas
 part proofs/move_lemmas
 part proofs/edge_lemmas
 part proofs/reach_lemmas
+part proofs/order_lemmas

@@ -306,6 +306,9 @@ fn survey(
       and every step in moves.edges(result.pairs, direction, allows) { result.pairs.has(step.to) }
   }
 
+  // The direction has no say in which pairs are found, or in what order.
+  claim if succeeds { moves.is_search(result.pairs, starts, allows) }
+
   claim if fails TooLarge(refusal) {
     refusal.limit == limit
       and not limit.allows(refusal.needed)
@@ -315,6 +318,7 @@ fn survey(
   var found = Survey { direction }
   for done, start in starts {
     invariant every at in 0..done { found.pairs.has(starts[at]) }
+    invariant found.pairs == without_repeats(starts[..done])
 
     found.add(start)
     proof starts_are_needed(moves, found, starts, allows)
@@ -326,6 +330,8 @@ fn survey(
   while node < found.pairs.size {
     invariant node <= found.pairs.size and limit.allows(found.counts())
     invariant found.edge_count == moves.edges(found.pairs[..node], direction, allows).size
+    invariant found.pairs == moves.found_by(found.pairs[..node], starts, allows)
+    invariant moves.is_in_turn(found.pairs[..node], starts, allows)
 
     from = found.pairs[node]
     spec earlier = found.pairs[..node]
@@ -334,6 +340,8 @@ fn survey(
         and found.pairs[..node] == earlier
         and found.pairs[node] == from
       invariant moves.reaches(found.pairs, starts, allows)
+      invariant found.pairs
+        == with_ends(moves.found_by(earlier, starts, allows), moves.all(from)[..at], allows)
       invariant found.edge_count
         == moves.edges(earlier, direction, allows).size
           + new_edges(moves.all(from)[..at], earlier, direction, allows).size

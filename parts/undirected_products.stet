@@ -154,6 +154,27 @@ pub fn undirected_restricted_product<A: Owned, E: Owned, B: Owned, F: Owned>(
   }
 }
 
+// The two products may have different limits, since the directed one has more edges.
+pub proof fn direction_keeps_nodes(
+  left: Original,
+  right: Original,
+  kind: ProductKind,
+  starts: [(Int, Int)],
+  limits: (Limit, Limit),
+  allows_pair: fn(Pair) -> Bool,
+  allows_move: fn(Transition) -> Bool,
+) {
+  claim if restricted_product(
+    left, right, kind, starts, limits.0, allows_pair, allows_move,
+  ) returns directed {
+    if undirected_restricted_product(
+      left, right, kind, starts, limits.1, allows_pair, allows_move,
+    ) returns undirected {
+      undirected.graph.nodes == directed.graph.nodes
+    }
+  }
+}
+
 // A prediction and a building both search by this, so they find the same and are refused alike.
 fn survey_both_ways(
   moves: MoveTable,
