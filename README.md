@@ -37,6 +37,7 @@ demo/main.stet is a longer example.
 | `complement(graph, limit)` | The same node | `Gap`: a pair with no edge | Not offered, since the original has none of its edges |
 | `product(left, right, kind, limit)` | `Pair`: a node of each | `Move`: what it does in each | A walk in each original |
 | `restricted_product(left, right, kind, starts, limit, allows_pair, allows_move)` | `Pair` | `Move` | A walk in each original |
+| `undirected_restricted_product`, with the same arguments | `Pair` | `Move` | A walk in each original |
 | `power(graph, hops, limit)` | The same node | `Route`: a shortest walk, which `walk_of` spells out | The routes end to end |
 | `line_graph(graph, limit)` | `OldEdge` | `Turn`: two edges and where they meet | The walk along those edges |
 | `quotient(graph, key, policy, limit)` | `Group`: a key and its nodes | The edges that became it | A real walk through those groups, by the fewest edges |
@@ -48,7 +49,7 @@ demo/main.stet is a longer example.
 - A path is a `Walk`, which lists its nodes and its edges. To search a graph, `network()` hands it to Stet's `graph` package, and `Walk.of(path)` takes a shortest path back.
 - `translate` fails with `NotAWalk` if the walk isn't in the derived graph. A quotient's also takes a `from` and a `to`, and fails with `NoSuchNode` if the original doesn't have one of them, or with `NoWayThrough` if only the merging made the walk possible.
 - A union by key's legs each go as far along the walk as they can. Of those that go equally far, it takes the one with the earlier merged edge where they first differ.
-- Combining a directed graph with an undirected one fails with `MixedDirections`, except in a restricted product.
+- Combining a directed graph with an undirected one fails with `MixedDirections`, except in a restricted product. `restricted_product` accepts it, and `undirected_restricted_product` fails with `DirectedOriginal`.
 
 ## Restricted products
 `restricted_product` builds only the part of a product that your starting pairs can reach, by the pairs and moves that you allow. This one pairs an undirected road map with a directed automaton that says "one toll at most":
@@ -91,11 +92,47 @@ fn main() {
 
 - `allows_pair` gets a `Pair`. `allows_move` gets a `Transition`, which has the pairs `from` and `to`, and the `move` between them. Those hold numbers, by which a rule looks up data in the originals. A rule that's left out allows everything.
 - A rule may be asked the same thing again, and has to give the same answer.
-- The result is always directed. Each way to follow an undirected edge is a move of its own.
+- The result is directed, unless you ask for an undirected one, as below. Each way to follow an undirected edge is a move of its own.
 - The starts are numbered first, and the other pairs and the moves in the order that a breadth-first search finds them. NOTES.md has the exact order.
 - It fails with `NoSuchNode` for the first missing node in the starts, then with `ForbiddenStart` for the first start that `allows_pair` forbids, and then with `TooLarge`.
 - `restricted_product_size` takes the same arguments, including the limit, and fails in the same ways. Both stop searching once they're over the limit, so `TooLarge` has the counts so far.
 - A prediction or a refusal keeps the pairs that it has found, but no edges. Time goes by the originals, the starts and the moves tried from reached pairs, including those that your rules forbid, which the `Limit` doesn't count. Neither time nor memory goes by the whole product. Two robots that keep one or two cells apart on a 100 by 100 floor have 118,004 of its 100,000,000 pairs, which are built in well under a second.
+
+### An undirected result
+`undirected_restricted_product` and `undirected_restricted_product_size` take the same arguments. A move and its reverse share one edge, so the result can go into a union with your other undirected graphs:
+
+```stet
+import local/graphops { Graph, Limit }
+
+fn main() {
+  hall = Graph<Text, Text>.of(
+    :undirected,
+    ["West", "Middle", "East", "Siding"],
+    [(0, 1, "door"), (1, 2, "door"), (1, 3, "hatch")],
+  )
+
+  // Two robots never share a room, or a doorway.
+  robots = graphops.undirected_restricted_product(
+    hall,
+    hall,
+    :strong,
+    [(0, 2)],
+    Limit { nodes: 12, edges: 18 },  // The directed result has 36 edges.
+    allows_pair: pair => pair.left != pair.right,
+    allows_move: step => step.move.left is :stays(_) or step.move.left != step.move.right,
+  )
+
+  (first, _) = robots.translate(robots.graph.walk_through([11, 8, 4, 1, 0]))
+  rooms = first.nodes.map(node => hall.nodes[node])
+  Console.print(rooms.join(", "))  // East, Middle, Siding, Middle, West
+}
+```
+
+- The nodes and their numbers are those of the directed result, so `node_of` gives the same answers. A walk translates whichever way it follows an edge.
+- Each move in turn makes an edge with its own ends and origin, unless its reverse was found earlier. The reverse, `step.reversed()`, goes back between the same two pairs by the same edges of the originals.
+- The limit, the prediction and a refusal's counts go by these undirected edges. A prediction or a refusal still keeps no edges. The two robots on a 100 by 100 floor need 741,688 edges instead of 1,483,376, and are built in well under a second.
+- If either original is directed, it fails with `DirectedOriginal`, before your starts are looked at. Then it fails as the directed one does.
+- **Your rules have to allow the reverse of each move that's reached.** If they don't, and the size fits, it fails with `OneWayMove`, which names the first such move. An undirected edge would let a path make the move that you forbade, so use the directed result for rules like that.
 
 ## Sizes and limits
 Each construction has a function that predicts its exact size, such as `product_size(left, right, kind)`. If that's over the `Limit` on nodes or on edges, the construction fails with `TooLarge`. Except for a restricted product's, a prediction or a refusal only takes memory in proportion to the originals. Its time is about in proportion too, except that a power has to search from every node. `power_size` visits each pair that it counts, while `power` stops counting once it's over the limit.
@@ -110,6 +147,7 @@ A union by key's translation also searches, unless taking the first merged edge 
 | `union` | Kept | Kept |
 | `product` | Each makes its own edges | Each is a move. Two undirected edges make two moves in both, or one if either is a self-loop |
 | `restricted_product` | Each makes its own edges | Each is followed in just one way, and isn't the same as staying put |
+| `undirected_restricted_product` | Each makes its own edges | The same, and a move from a pair to itself is one self-loop |
 | `line_graph` | Each is a node. Undirected ones are joined once at each shared end | Each is a node. A directed one also leads to itself |
 | `complement`, `power` | Count as one, and none are made | Ignored, and none are made |
 | `quotient`, `union_by_key` | Your `Policy` says `:keep` or `:merge` | Your `Policy` says `:keep` or `:drop` |
@@ -122,12 +160,14 @@ These hold for every call that returns, so they don't rule out a panic or a call
 **Sizes**
 - No result is over the limit, and a refused construction never starts to build its result.
 - The predicted counts are exactly the result's, and a construction is refused for its size only if they're over the limit. `simplify` has no prediction, and is proved to refuse only with a size that's over your limit.
-- A restricted product's prediction succeeds exactly when building it does. Building is refused with counts that are over the limit, and no more than the whole result's. Otherwise it fails only if a start has a missing node, or else is forbidden, and then it always does.
+- A restricted product's prediction succeeds exactly when building it does, in either direction. Building is refused with counts that are over the limit, and no more than the whole result's. Otherwise a directed one fails only if a start has a missing node, or else is forbidden, and then it always does.
+- An undirected one fails with `DirectedOriginal` exactly when an original is directed, and otherwise fails for its starts in the same cases. Its only other failure, `OneWayMove`, names a real move from a reached pair, which is allowed while its reverse is forbidden.
 
 **Origins**
 - A disjoint union names each node and edge of both originals once, and each edge joins what its origin does.
 - In a product or a line graph, every node names something real, and every edge joins what its origin says.
 - A restricted product has the starts, and every allowed move to an allowed pair from each pair that it has. Each pair and move is there once, and is real and allowed, and each move is of the product's kind. Each pair is a start, or has a move into it from an earlier pair.
+- An undirected restricted product has the same nodes as the directed one, in the same order. A move and its reverse are there as one edge, and each edge is allowed both ways.
 - A complement and a power have the original's nodes, and no self-loops or parallel edges. A complement joins two nodes exactly when the original doesn't. A power joins them exactly when a walk of at most `hops` edges does, and its route is a real walk between them, and a shortest one.
 - A quotient, `simplify` and a union by key have one group for each key that occurs, whose members are exactly the nodes with that key. Each old edge is either a self-loop that the policy drops, or is named by exactly one new edge, which joins the groups of its ends. A new edge names at least one old edge: just one with `:keep`, and with `:merge` no two new edges are parallel.
 
@@ -146,12 +186,12 @@ These hold for every call that returns, so they don't rule out a panic or a call
 Most of these are compared with plain definitions, on generated graphs that are full of parallel edges and self-loops.
 - That a whole product and a line graph have every node and edge of their definitions, each once, and no others.
 - That a quotient's translation finds a way whenever there is one, and by the fewest edges.
-- The order of a restricted product's nodes and edges, which missing node or forbidden start it names, that its prediction fails with the same failure, and what its rules are asked.
+- The order of a restricted product's nodes and edges, which of a move and its reverse gives an undirected edge its ends, which missing node, forbidden start or one-way move it names, that `TooLarge` comes before `OneWayMove`, that its prediction fails with the same failure, and what its rules are asked.
 - The exact sizes that `TooLarge` reports, including `simplify`'s, and the positions that `NotAWalk` and `NoWayThrough` report.
 - The order of merged nodes and edges, and which of several parallel edges a route takes.
 - Which legs a union by key returns, of those that are equally few.
 - How long anything takes, and that the search in a quotient's or a union by key's translation ends without a panic.
 - `node_of`, `node_with`, `dropped_edges`, `walk_through`, `network`, and making a graph.
-- `Edge.leads`, which says what following an edge means, for both the code and the proofs.
+- `Edge.leads`, which says what following an edge means, for both the code and the proofs, and `Transition.reversed`, which does the same for a move's reverse.
 
 test/large.stet also runs each construction on millions of edges, where each takes about a second or less, and translates some long walks. test/crowds.stet and test/dense.stet check that hubs, merged edges and dense graphs don't slow translations and powers down, and test/restricted.stet that a restricted product's time doesn't go by the whole product. Indexes and arithmetic that the compiler can't prove safe are checked at run time.
