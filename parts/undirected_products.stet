@@ -128,6 +128,10 @@ pub fn undirected_restricted_product<A: Owned, E: Owned, B: Owned, F: Owned>(
   proof moves_go_both_ways(moves, left, right, kind)
   found = survey_both_ways(moves, pairs, limit, allows_pair, allows_move)
   graph = found.build(moves, step => allows_pair(step.to) and allows_move(step))
+
+  // This is quicker to prove before the lemmas add their facts.
+  prove transitions(graph)
+    == moves.edges(graph.nodes, graph.direction, step => allows_pair(step.to) and allows_move(step))
   proof edges_are_listed(
     moves,
     found.pairs,

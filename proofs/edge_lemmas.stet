@@ -47,15 +47,12 @@ proof fn edges_grow(
       + new_edges(moves.all(pairs[node]), pairs[..node], direction, allows)
 
   (before, after) = (pairs[..node], pairs[..node + 1])
-  prove every at in 0..node { before[..at] == after[..at] }
   flat_map_same(
     range_list(0, node),
     at => new_edges(moves.all(before[at]), before[..at], direction, allows),
     range_list(0, node),
     at => new_edges(moves.all(after[at]), after[..at], direction, allows),
   )
-  prove range_list(0, node + 1) == range_list(0, node) + [node]
-  prove after[..node] == before
 }
 
 // No move is there twice, nor beside its reverse if they'd share an edge.
@@ -160,8 +157,6 @@ proof fn move_has_edge(
     move_has_edge(moves, earlier, direction, allows, step)
   } else if is_shared(step, earlier, direction, allows) {
     move_has_edge(moves, earlier, direction, allows, step.reversed())
-  } else {
-    new_edges_are_listed(moves, step.from, earlier, direction, allows)
   }
 }
 
@@ -183,10 +178,6 @@ proof fn new_edges_are_kept(
   edges_grow(moves, pairs, direction, allows, pairs.size - 1)
   if node < pairs.size - 1 {
     new_edges_are_kept(moves, pairs[..pairs.size - 1], direction, allows, node)
-    prove pairs[..pairs.size - 1][..node] == pairs[..node]
-  } else {
-    moves_differ(moves, pairs[node])
-    new_edges_are_listed(moves, pairs[node], pairs[..node], direction, allows)
   }
 }
 

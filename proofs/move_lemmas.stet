@@ -103,7 +103,6 @@ proof fn moves_go_both_ways<A: Owned, E: Owned, B: Owned, F: Owned>(
   prove every step: Transition {
     if moves.all(step.from).has(step) { moves.all(step.to).has(step.reversed()) }
   } by {
-    moves_are_listed(moves, left, right, kind, step)
     moves_are_listed(moves, left, right, kind, step.reversed())
   }
 }

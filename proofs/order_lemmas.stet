@@ -80,6 +80,7 @@ proof fn searches_agree(
   claim if moves.is_search(a, starts, allows) and moves.is_search(b, starts, allows) { a == b }
 
   if moves.is_search(a, starts, allows) and moves.is_search(b, starts, allows) {
+    // The shorter search is the start of the longer, and has found nothing more to try.
     if a.size <= b.size {
       turns_agree(moves, a, b, starts, allows)
     } else {
