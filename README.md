@@ -155,13 +155,19 @@ A union by key's translation also searches, unless taking the first merged edge 
 `graphops.keep_all` and `graphops.simple` are the usual policies, and `dropped_edges()` lists what one dropped. For a different policy in another construction, call `simplify(graph, policy, limit)` before or after it. That's a quotient that merges no nodes.
 
 ## What's proved
-These hold for every call that returns, so they don't rule out a panic or a call that never ends. The proofs are checked with Ints as the data and the keys, for any `key` that depends only on a node's number and data, and for any rules that always give the same answers.
+These hold for every call that returns, so they don't rule out a panic or a call that never ends. The proofs are checked with Ints as the data and the keys, for any `key` that depends only on a node's number and data, and for any rules that always give the same answers. A rule that changes its answer can cause a panic, or a result that's over your limit.
 
 **Sizes**
 - No result is over the limit, and a refused construction never starts to build its result.
-- The predicted counts are exactly the result's, and a construction is refused for its size only if they're over the limit. `simplify` has no prediction, and is proved to refuse only with a size that's over your limit.
-- A restricted product's prediction succeeds exactly when building it does, in either direction. Building is refused with counts that are over the limit, and no more than the whole result's. Otherwise a directed one fails only if a start has a missing node, or else is forbidden, and then it always does.
-- An undirected one fails with `DirectedOriginal` exactly when an original is directed, and otherwise fails for its starts in the same cases. Its only other failure, `OneWayMove`, names a real move from a reached pair, which is allowed while its reverse is forbidden.
+- The predicted counts are exactly the result's, and a construction is refused for its size only if they're over the limit. `simplify` has no prediction. The size that it refuses is over your limit, but that it's the right size is only tested.
+- A restricted product's prediction succeeds exactly when building it does, whether the result is directed or undirected.
+
+**Why building a restricted product fails.** There are no other failures than these:
+- `DirectedOriginal`, exactly when you ask for an undirected result and an original is directed.
+- Otherwise `NoSuchNode`, exactly when a start has a missing node.
+- Otherwise `ForbiddenStart`, exactly when your rule forbids a start.
+- `TooLarge`, whose counts are over the limit, and no more than the finished result would have.
+- `OneWayMove`, only for an undirected result. It names a real move from a reached pair, which you allow while you forbid its reverse.
 
 **Origins**
 - A disjoint union names each node and edge of both originals once, and each edge joins what its origin does.
@@ -194,4 +200,4 @@ Most of these are compared with plain definitions, on generated graphs that are 
 - `node_of`, `node_with`, `dropped_edges`, `walk_through`, `network`, and making a graph.
 - `Edge.leads`, which says what following an edge means, for both the code and the proofs, and `Transition.reversed`, which does the same for a move's reverse.
 
-test/large.stet also runs each construction on millions of edges, where each takes about a second or less, and translates some long walks. test/crowds.stet and test/dense.stet check that hubs, merged edges and dense graphs don't slow translations and powers down, and test/restricted.stet that a restricted product's time doesn't go by the whole product. Indexes and arithmetic that the compiler can't prove safe are checked at run time.
+test/large.stet also runs each construction on millions of edges, where each takes about a second or less, and translates some long walks. test/crowds.stet checks that hubs and merged edges don't slow translations down, and test/restricted.stet that a restricted product's time doesn't go by the whole product. test/dense.stet times powers of dense graphs, but only of 2,000 nodes. A dense part of a much larger graph can take minutes, which is an open bug in REVIEWS.md. Indexes and arithmetic that the compiler can't prove safe are checked at run time.
