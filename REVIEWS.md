@@ -38,3 +38,38 @@ README.md or NOTES.md names each of these, so they aren't counted as bugs.
 - A chain, a star, self-loops, parallel edges and lone nodes, a million of each, through a power, a line graph, a complement, a whole and an undirected restricted product, a quotient, `simplify` and a union by key. Each was built or refused in under a second.
 - README.md's three examples, from another project after `stet add`. They print what they say.
 - What README.md calls proved, read against the claims. In a copy, the prover caught an undirected prediction that fails when building doesn't, and a false addition to `direction_keeps_nodes`, which nothing calls.
+
+## 2027-01-07, at aa6f910
+One bug, in speed. No wrong answer was found. The code hasn't changed since the last review, so its bug is still open too.
+
+### Bug: a power takes a second or two minutes, depending on how the nodes are numbered
+**Input.** An undirected graph has 183,000 nodes, and an edge between each two of the last 3,000. Call `power(graph, 2, limit)` with room to spare, or `power_size(graph, 2)`, in a program made by `stet build`.
+
+**The right answer** is 183,000 nodes and 4,498,500 edges, in a second or two. The same graph takes that long when the joined nodes come first, which is the last review's fast case.
+
+**What it did.** The counts were right, but building took 121 s and predicting took 60 s. It's as slow when the joined nodes are spread through the graph, as a user's would be. So the last review's fast rows are only fast for their numbering, and a fix for its bug should be timed on these rows too.
+
+| Nodes | Those that are all joined | `power_size` | `power` | Refusing a limit of 1,000,000 edges |
+|-|-|-|-|-|
+| 183,000 | The first 3,000 | 0.8 s | 1.8 s | 0.3 s |
+| 183,000 | The last 3,000 | **60 s** | **121 s** | 6.8 s |
+| 183,000 | Every 61st, which is 3,000 | **60 s** | **120 s** | 6.5 s |
+| 122,000 | The first 2,000 | 0.2 s | 0.4 s | 0.1 s |
+| 122,000 | The last 2,000 | **15 s** | **35 s** | 6.4 s |
+
+It also happens in a connected graph. With the nodes 0 to 2,999 all joined, and a chain of 180,000 more from node 2,999, `power` takes 2.5 s. With that graph's nodes numbered backward, it takes **114 s**.
+
+### Known gaps, for the owner to decide
+These are besides the last review's four. Each is documented, so they aren't counted as bugs.
+1. **Each `walk_through` reads the whole graph, however short the walk is.** Take the `simplify` of a 1,000 by 1,000 grid, which has 1,998,000 edges. Making 10,000 walks of one step took 127 s, and translating them took 0.06 s. The function's comment says that it reads every edge, but README.md doesn't, and two of its examples make their walks this way. Should it be quicker, or should README.md warn of it?
+2. **Predicting a power can take far longer than being refused it.** For an undirected star of 100,000 leaves at 2 hops, `power_size` took 73 s to count 5,000,050,000 edges. `power` refused a limit of 1,000,000 edges in 0.02 s. You've already settled that `power_size` stays exact, so the question is only whether it should also take a limit, as a restricted product's prediction does.
+
+### What was tried
+All of it was from another project, after `stet add`.
+- Data and keys that aren't Ints, which the proofs don't cover. The data had NaNs, Maps and a `unique type`. The keys were texts, including empty and non-ASCII ones, tuples, lists, optionals, variants and another quotient's groups. `key` was called once for each node. That program passed `stet run`, `stet test` and `stet release`, and the compiler refused edits to a result's graph.
+- Constructions of constructions, with known answers: the Petersen graph as the complement of a line graph, a 12-cube and its third power, a de Bruijn graph as 11 line graphs of two self-loops, a rook's graph made in two ways, and restricted products of two cycles.
+- Powers of 400 random graphs of up to 200 nodes, with overlapping dense clusters at scattered numbers, against Floyd-Warshall. All 2,190,902 routes were shortest, and took the first of parallel edges.
+- 386 shortest paths in a power of a line graph of a quotient, translated back through all three. Each was a real walk through the right groups.
+- A million keys that might hash badly, such as multiples of 2^40 and texts that differ only in the middle, and restricted products along either diagonal of a million by a million pairs. Each took under a second.
+- Memory: predicting a restricted product of 65,601,900 edges took 13 MB.
+- Time under `stet run` and `stet test`: a union by key's translation in 200,000 legs took under a second in each.
