@@ -1,5 +1,6 @@
 // Checks that a power of a large graph with dense parts is predicted, built or refused in seconds.
 import graphops { Counts, Graph, Limit, Power, TooLarge, power, power_size }
+import random
 
 const hops = 2
 const roomy = Limit { nodes: 10_000_000, edges: 10_000_000 }
@@ -58,4 +59,26 @@ fn check_large_graphs() {
   check_power("consecutive groups", clustered(30_000, blocks), 4_485_000, has_single_hops)
 }
 
-fn main() { check_large_graphs() }
+fn check_numberings() {
+  var rng = random.new(1)
+  drawn = rng.sample(spaced(0, 183_000, 1), 3000)
+  last = spaced(180_000, 3000, 1)
+  check_power("the last", clustered(183_000, [last]), 4_498_500, has_single_hops)
+  check_power("every 61st", clustered(183_000, [spaced(0, 3000, 61)]), 4_498_500, has_single_hops)
+  check_power("drawn", clustered(183_000, [drawn]), 4_498_500, has_single_hops)
+
+  mixed = List.filled_by(100, group => spaced(group, 300, 100))
+  check_power("mixed groups", clustered(30_000, mixed), 4_485_000, has_single_hops)
+
+  var tailed = clustered(183_000, [last])
+  for node in 0..180_000 { _ = tailed.add_edge(node, node + 1, 0) }
+  check_power("after a chain", tailed, 4_861_498, near => {
+    across = near.graph.edges.find_where(edge => edge.from == 179_999 and edge.to == 182_999)
+    across is some(number) and near.walk_of(number).nodes == [179_999, 180_000, 182_999]
+  })
+}
+
+fn main() {
+  check_numberings()
+  check_large_graphs()
+}
