@@ -72,6 +72,62 @@ test "routes through hubs are shortest, and take the first of parallel edges" (
   }
 }
 
+// From each node in turn, a search tries every node's neighbors in order, by the first edge to
+// each.
+fn routes_by_definition(graph: Sample, hops: Hops) -> List<Walk> {
+  var exits = List.filled(graph.nodes.size, List<(Size, Size)>()), routes = List<Walk>()
+  for (from, to, edge) in arcs_of(graph).sorted() { exits[from].push((to, edge)) }
+  for root in 0..graph.nodes.size {
+    var found = List.filled(1, Walk.at(root)), at: Size = 0
+    var is_found = List.filled_by(graph.nodes.size, node => node == root)
+    while at < found.size and found[at].edges.size < hops {
+      for (to, edge) in exits[found[at].end()] {
+        if replace(edit is_found[to], true) { continue }
+        var longer = found[at]
+        longer.step(edge, to)
+        found.push(longer)
+      }
+
+      at += 1
+    }
+
+    routes.append(found[1..].filter(route => graph.direction is :directed or route.end() > root))
+  }
+
+  routes
+}
+
+// The clusters overlap, and their numbers are scattered. The other edges give their nodes a few
+// neighbors outside, and some self-loops and parallel edges.
+fn graph_with_clusters(direction: Direction, seed: u64) -> Sample {
+  var rng = random.new(seed)
+  nodes = List.filled_by(80 + rng.below(100), node => Int(node))
+  var edges = List.filled_by(rng.below(200), _ => (rng.below(nodes.size), rng.below(nodes.size)))
+  for _ in 0..1 + rng.below(3) {
+    cluster = rng.sample(nodes, 35 + rng.below(40))
+    for at, from in cluster {
+      for to in cluster[..if direction is :directed { cluster.size } else { at }] {
+        if rng.chance(0.95) { edges.push((from, to)) }
+      }
+    }
+  }
+
+  rng.shuffle(edit edges)
+  sample(direction, nodes.size, edges)
+}
+
+test "a power of dense clusters has a plain search's edges, in its order and by its routes" (
+  direction: Direction,
+  seed: u64,
+  hops: Hops,
+) {
+  original = graph_with_clusters(direction, seed)
+  near = power(original, hops, roomy)
+  routes = routes_by_definition(original, hops)
+  expect near.graph.edges.map(edge => near.walk_of(edge.data.edge)) == routes
+  expect power_size(original, hops).edges == routes.size
+}
+
 test "a walk in a power passes its nodes in the original" (
   sketch: Sketch,
   direction: Direction,
