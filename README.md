@@ -135,7 +135,12 @@ fn main() {
 - **Your rules have to allow the reverse of each move that's reached.** If they don't, and the size fits, it fails with `OneWayMove`, which names the first such move. An undirected edge would let a path make the move that you forbade, so use the directed result for rules like that.
 
 ## Sizes and limits
-Each construction has a function that predicts its exact size, such as `product_size(left, right, kind)`. If that's over the `Limit` on nodes or on edges, the construction fails with `TooLarge`. Except for a restricted product's, a prediction or a refusal only takes memory in proportion to the originals. Its time is about in proportion too, except that a power has to search from every node. `power_size` visits each pair that it counts, while `power` stops counting once it's over the limit.
+Each construction has a function that predicts its exact size, such as `product_size(left, right, kind)`. If that's over the `Limit` on nodes or on edges, the construction fails with `TooLarge`. Except for a restricted product's, a prediction or a refusal only takes memory in proportion to the originals. Its time is about in proportion too, except that a power has to search from every node.
+
+A power's time depends little on how the nodes are numbered, or on the size of the graph around a dense part. With 3,000 nodes that are all joined, anywhere among 200,000 others, a power of 2 hops is predicted in a second or two. Building searches twice, and takes about twice as long. A refusal stops counting once it's over the limit. **These powers stay slow:**
+- **One with billions of edges,** since `power_size` visits each pair that it counts. A star of 100,000 leaves takes over a minute to predict at 2 hops, though `power` refuses a limit of a million edges at once.
+- **One with a dense part of more than about 4,000 nodes,** since the time goes by the cube of that number. 6,000 nodes that are all joined, in a larger graph, take 20 seconds to predict.
+- **One with many ways between the same nodes, but no tight clusters.** At worst, the search from each node reads every edge within its reach. A part of 5,000 nodes that each have 200 random neighbors takes 10 seconds to predict at 3 hops.
 
 A translation's time goes by the walk and its result, except that a quotient's searches a group each time that the walk comes to it, and the `Limit` doesn't cover that. A thousand steps between two groups of 50,000 nodes can take gigabytes.
 
@@ -194,10 +199,10 @@ Most of these are compared with plain definitions, on generated graphs that are 
 - That a quotient's translation finds a way whenever there is one, and by the fewest edges.
 - The order of a restricted product's nodes and edges, which of a move and its reverse gives an undirected edge its ends, which missing node, forbidden start or one-way move it names, that `TooLarge` comes before `OneWayMove`, that its prediction fails with the same failure, and what its rules are asked.
 - The exact sizes that `TooLarge` reports, including `simplify`'s, and the positions that `NotAWalk` and `NoWayThrough` report.
-- The order of merged nodes and edges, and which of several parallel edges a route takes.
+- The order of merged nodes and edges and of a power's edges, and which of several shortest walks or parallel edges a route takes.
 - Which legs a union by key returns, of those that are equally few.
 - How long anything takes, and that the search in a quotient's or a union by key's translation ends without a panic.
 - `node_of`, `node_with`, `dropped_edges`, `walk_through`, `network`, and making a graph.
 - `Edge.leads`, which says what following an edge means, for both the code and the proofs, and `Transition.reversed`, which does the same for a move's reverse.
 
-test/large.stet also runs each construction on millions of edges, where each takes about a second or less, and translates some long walks. test/crowds.stet checks that hubs and merged edges don't slow translations down, and test/restricted.stet that a restricted product's time doesn't go by the whole product. test/dense.stet times powers of dense graphs, but only of 2,000 nodes. A dense part of a much larger graph can take minutes, which is an open bug in REVIEWS.md. Indexes and arithmetic that the compiler can't prove safe are checked at run time.
+test/large.stet also runs each construction on millions of edges, where each takes about a second or less, and translates some long walks. test/crowds.stet checks that hubs and merged edges don't slow translations down, and test/restricted.stet that a restricted product's time doesn't go by the whole product. test/dense.stet times powers of dense graphs, and test/clusters.stet and test/drawn_powers.stet time those of large graphs with dense parts, under several numberings. Indexes and arithmetic that the compiler can't prove safe are checked at run time.

@@ -8,6 +8,7 @@ pub module
 
 import bitset { BitSet }
 import graph as algorithms
+import random
 
 part parts/graphs
 part parts/walks
@@ -21,6 +22,7 @@ part parts/line_graphs
 part parts/unions
 part parts/complements
 part parts/powers
+part parts/hubs
 part parts/merging
 part parts/quotients
 part parts/keyed_unions

@@ -178,66 +178,29 @@ spec fn Graph.near_pairs_from(self, from: Int, hops: Int) -> Int {
     .count(to => is_possible(from, to, @nodes.size, @direction) and @reaches(from, to, hops))
 }
 
-// A breadth-first search that can be run from one node after another. Between runs, `reached` is
-// empty.
+// A breadth-first search that can be run from one node after another. Between runs, `reached` and
+// `covered` are empty.
 type Search {
   direction: Direction,
   max_hops: Size,
   neighbors: List<List<Neighbor>>,
-  // A hub also has its neighbors as bits, so that those already reached are skipped 64 at a time.
-  hubs: List<BitSet?>,
+  hubs: List<Hub?>,
+  covered: Covered,
   reached: BitSet,
 }
-  claim every node: Int { not @reached.has(node) }
+  claim every node: Int { not @reached.has(node) and not @covered.has(node) }
   claim @hubs.size == @neighbors.size
-    and every node, hub in @hubs { is_hub_for(hub, @neighbors[node]) }
+    and every node, hub in @hubs { is_hub_for(hub, @neighbors[node], @covered.places) }
   claim every list in @neighbors {
     every next in list { next.node < @neighbors.size }
   }
 
 fn Search.of<N: Owned, E: Owned>(graph: Graph<N, E>, max_hops: Size) -> Search {
   neighbors = graph.neighbors()
-  hubs = neighbors.map(list => hub_for(list, graph.nodes.size))
-  Search { direction: graph.direction, max_hops, neighbors, hubs, reached: BitSet.new() }
-}
-
-// A short list is quicker to read than a set. A hub's set takes less memory than its list.
-fn hub_for(neighbors: [Neighbor], node_count: Size) -> BitSet? {
-  claim if is_by_node(neighbors) { is_hub_for(result, neighbors) }
-
-  if neighbors.size < 16 + node_count / 64 { return none }
-  BitSet.of(neighbors.map(next => next.node))
-}
-
-// A hub's neighbors that haven't been reached, in order.
-fn unreached(neighbors: [Neighbor], hub: BitSet, reached: BitSet) -> List<Neighbor> {
-  proved require is_hub_for(hub, neighbors)
-  claim every next in result { neighbors.has(next) }
-  claim every next in neighbors { reached.has(next.node) or leads_to(result, next.node) }
-
-  if reached.has_all(hub) { return [] }
-  var left = copy hub
-  left.remove_all(reached)
-  left.list().map(node => find_neighbor(neighbors, node))
-}
-
-// Whether so few of a hub's neighbors are new that looking each up is quicker than reading them
-// all.
-fn is_mostly_reached(neighbors: [Neighbor], hub: BitSet, reached: BitSet) -> Bool {
-  neighbors.size - hub.count_shared(reached) <= neighbors.size / 16
-}
-
-fn find_neighbor(neighbors: [Neighbor], node: Size) -> Neighbor {
-  proved require is_by_node(neighbors) and leads_to(neighbors, node)
-  claim neighbors.has(result) and result.node == node
-
-  neighbors[neighbors.partition_point(next => next.node < node)]
-}
-
-spec fn is_hub_for(hub: BitSet?, neighbors: [Neighbor]) -> Bool {
-  if hub is some(set) {
-    is_by_node(neighbors) and every node: Int { set.has(node) == leads_to(neighbors, node) }
-  }
+  places = places_for(neighbors)
+  hubs = hubs_for(neighbors, places)
+  covered = Covered { words: List.filled(word_count(places), u64(0)), places }
+  Search { direction: graph.direction, max_hops, neighbors, hubs, covered, reached: BitSet.new() }
 }
 
 // Adds the tree of shortest walks from one node to the end of `trees`.
@@ -260,16 +223,23 @@ fn Search.grow(edit self, root: Size, edit trees: List<Branch>) {
     invariant is_tree(trees, first, root, @neighbors, @max_hops)
     invariant is_explored(trees, first, parent, @neighbors, @max_hops)
     invariant marks_tree(@reached, trees, first)
+    invariant @covered.places == old @covered.places
+    invariant every node: Int {
+      if @covered.has(node) { @reached.has(node) }
+    }
+
     invariant parent == trees.size or trees[trees.size - 1].hops <= trees[parent].hops + 1
 
     if parent == trees.size or trees.size == full or trees[parent].hops == @max_hops { break }
     Branch { node, hops, .. } = trees[parent]
     spec before = trees
-    onward = if @hubs[node] is some(hub) and is_mostly_reached(@neighbors[node], hub, @reached) {
-      unreached(@neighbors[node], hub, @reached)[..]
+    few = if @hubs[node] is some(hub) {
+      @covered.visit(hub, @neighbors[node], @reached)
     } else {
-      @neighbors[node][..]
+      none
     }
+
+    onward = if few is some(list) { list[..] } else { @neighbors[node][..] }
 
     for done, next in onward {
       invariant before.is_prefix_of(trees) and trees[trees.size - 1].hops <= hops + 1
@@ -288,6 +258,8 @@ fn Search.grow(edit self, root: Size, edit trees: List<Branch>) {
 
     @reached.remove(trees[at].node)
   }
+
+  @covered.clear()
 }
 
 // An undirected pair is found from both ends, and gets its edge from the lower one.
