@@ -73,6 +73,52 @@ pub fn undirected_product_by_sets(
   )
 }
 
+// What each rule says each time that it's asked, last first. A call only asks so many times, so
+// these cover every rule that changes its answer too.
+pub data Answers { pairs: List<Bool>, moves: List<Bool> }
+
+pub fn product_by_answers(
+  left: Graph<Int, Int>,
+  right: Graph<Int, Int>,
+  kind: ProductKind,
+  starts: [(Int, Int)],
+  limit: Limit,
+  take answers: Answers,
+) -> RestrictedProduct {
+  claim if succeeds { result.graph.is_within(limit) }
+
+  graphops.restricted_product(
+    left,
+    right,
+    kind,
+    starts,
+    limit,
+    _ => answers.pairs.pop() else false,
+    _ => answers.moves.pop() else false,
+  )
+}
+
+pub fn undirected_product_by_answers(
+  left: Graph<Int, Int>,
+  right: Graph<Int, Int>,
+  kind: ProductKind,
+  starts: [(Int, Int)],
+  limit: Limit,
+  take answers: Answers,
+) -> RestrictedProduct {
+  claim if succeeds { result.graph.is_within(limit) }
+
+  graphops.undirected_restricted_product(
+    left,
+    right,
+    kind,
+    starts,
+    limit,
+    _ => answers.pairs.pop() else false,
+    _ => answers.moves.pop() else false,
+  )
+}
+
 // A translation's claims are about any original that its graph comes from. These show that they do
 // apply to the graphs that a caller passed in.
 pub fn walk_behind_quotient(

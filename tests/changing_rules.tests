@@ -1,10 +1,12 @@
 // Rules that don't keep their answers, which may stop a restricted product but never get it over
 // its limit.
 import graphops { Counts, Direction, Limit, Pair, ProductKind, Transition }
+import random
 import runtime
 import sim
 import tasks
-import ./samples { Sample, sample }
+import ./restrictions { Restriction }
+import ./samples { Sample, roomy, sample }
 
 type Outcome = built(Counts) | failed | stopped(Text)
 
@@ -89,4 +91,39 @@ test "a rule for pairs that starts to say yes doesn't get past the limit" {
 test "building stops and says that a rule has changed its answer" {
   expect three_roads(:directed, no_edges).outcome(_ => true, asked => asked >= 6) == changed
   expect three_roads(:undirected, no_edges).outcome(_ => true, asked => asked >= 12) == changed
+}
+
+// Says yes nine times in ten.
+fn tosses(seed: u64, asked: Int) -> Bool { random.stream(seed, asked).chance(0.9) }
+
+// The limit is near the size, so that a few more yeses would go over it.
+test "rules that answer at random never get a graph over the limit" (
+  seed: u64,
+  direction: Direction,
+) {
+  drawn = Restriction.busy(seed).undirected(true)
+  var request = Request {
+    left: drawn.left(),
+    right: drawn.right(),
+    kind: drawn.kind,
+    starts: drawn.starts(),
+    limit: roomy,
+    direction,
+  }
+
+  whole = request.size(graphops.any_pair, graphops.any_move)
+  for percent in 70..=100 by 5 {
+    request.limit = Limit { nodes: Size(whole.nodes), edges: Size(whole.edges * percent / 100) }
+    for outcome in [
+      request.outcome(_ => true, asked => tosses(seed, asked)),
+      request.outcome(asked => tosses(seed, asked), _ => true),
+    ] {
+      match outcome {
+        :built(size) =>
+          expect size.nodes <= request.limit.nodes and size.edges <= request.limit.edges
+        :stopped(_) => expect outcome == changed
+        :failed => {}
+      }
+    }
+  }
 }
