@@ -1,11 +1,11 @@
 # Notes
 
 ## Open questions
-- **What should an undirected restricted product do with a move that's allowed one way only?** The ticket makes each move an edge that can be followed either way. A walk could then make the forbidden reverse, which breaks rule 9, and so would leaving the edge out. Rule 9 is kept: such a product and its prediction fail with `OneWayMove`, which names the move. If you'd rather have the edge, rule 9 needs an exception.
+None.
 
 ## Rules that must always hold
 1. Every node and edge of a derived graph names what produced it, and that really does produce it.
-2. I never get a graph that's over my size limit, and I'm refused before it's built.
+2. I never get a graph that's over my size limit, whatever my rules answer. If they keep their answers, I'm refused before it's built.
 3. I'm never refused for size when the graph would have fit.
 4. The predicted node and edge counts are exactly those of the graph that I then get.
 5. No edge is lost or made up: parallel edges and self-loops go only where the stated policy says.
@@ -22,6 +22,7 @@
 - A graph that's exactly at the limit is built.
 - A refused power reports the edges that it had counted when it stopped, which may be fewer than it would have. A restricted product stops at the first start or move that takes it over the limit, and reports its counts with that one included. Every other refusal reports the exact size.
 - A power of 0 hops has no edges.
+- A power's edges come from each node in turn, in the order that a breadth-first search finds them. It tries a node's neighbors by their numbers, and a route is the way that it first got there. An undirected pair's edge comes from its lower node.
 - Where parallel edges would do equally well, a power's route and `walk_through` take the one that was added first.
 - Merged nodes and edges are numbered in the order that they first appear, and the left graph comes before the right.
 - `dropped_edges()` lists edges in their originals' order, the left graph's first.
@@ -38,6 +39,6 @@
 - A restricted product's starts are numbered first, in my order, and a repeat counts once. Then each node in turn tries its moves: in the left alone, in the right alone, and in both, each by the left edge's number and then the right's. Edges and new pairs are numbered as they're found.
 - A restricted product fails first for the first missing node in my starts, left before right, and my rules are asked nothing. Then it fails for the first forbidden start, whose position counts repeats, and only then for its size.
 - The rule for moves is only asked about a move from a reached pair to an allowed one.
-- My rules may be asked the same thing any number of times.
+- My rules may be asked the same thing any number of times. If one changes its answer, building panics at the first move that would go over my limit, or that leads to a pair that wasn't counted.
 - An undirected restricted product fails first if either original is directed, before my starts are looked at. Then it fails as the directed one does, and last for the first move in the search's order whose reverse is forbidden. Until then, such a move counts as one edge toward the limit. One that my starts don't reach does no harm.
 - In an undirected restricted product, a move shares the edge of its reverse if that was found earlier. The reverse goes back between the same two pairs, by the same edges of the originals. Any other move makes the next edge, which has that move's ends and origin. So parallel edges stay apart, and a move from a pair to itself is one self-loop.

@@ -91,7 +91,7 @@ fn main() {
 ```
 
 - `allows_pair` gets a `Pair`. `allows_move` gets a `Transition`, which has the pairs `from` and `to`, and the `move` between them. Those hold numbers, by which a rule looks up data in the originals. A rule that's left out allows everything.
-- A rule may be asked the same thing again, and has to give the same answer.
+- A rule may be asked the same thing again, and has to give the same answer. If one doesn't, you still never get a graph that's over your limit: rather than go over it, building panics with "a rule has changed its answer". **A change that leaves the result within your limit may go unnoticed,** and then the result needn't match its prediction or either answer. To sample at random, make the choices first, and have the rule look them up.
 - The result is directed, unless you ask for an undirected one, as below. Each way to follow an undirected edge is a move of its own.
 - The starts are numbered first, and the other pairs and the moves in the order that a breadth-first search finds them. NOTES.md has the exact order.
 - It fails with `NoSuchNode` for the first missing node in the starts, then with `ForbiddenStart` for the first start that `allows_pair` forbids, and then with `TooLarge`.
@@ -160,7 +160,7 @@ A union by key's translation also searches, unless taking the first merged edge 
 `graphops.keep_all` and `graphops.simple` are the usual policies, and `dropped_edges()` lists what one dropped. For a different policy in another construction, call `simplify(graph, policy, limit)` before or after it. That's a quotient that merges no nodes.
 
 ## What's proved
-These hold for every call that returns, so they don't rule out a panic or a call that never ends. The proofs are checked with Ints as the data and the keys, for any `key` that depends only on a node's number and data, and for any rules that always give the same answers. A rule that changes its answer can cause a panic, or a result that's over your limit.
+These hold for every call that returns, so they don't rule out a panic or a call that never ends. The proofs are checked with Ints as the data and the keys, for any `key` that depends only on a node's number and data, and for any rules that always give the same answers. That a restricted product is within your limit is also proved for rules that change their answers, because building checks it at each edge.
 
 **Sizes**
 - No result is over the limit, and a refused construction never starts to build its result.
@@ -197,7 +197,7 @@ These hold for every call that returns, so they don't rule out a panic or a call
 Most of these are compared with plain definitions, on generated graphs that are full of parallel edges and self-loops.
 - That a whole product and a line graph have every node and edge of their definitions, each once, and no others.
 - That a quotient's translation finds a way whenever there is one, and by the fewest edges.
-- The order of a restricted product's nodes and edges, which of a move and its reverse gives an undirected edge its ends, which missing node, forbidden start or one-way move it names, that `TooLarge` comes before `OneWayMove`, that its prediction fails with the same failure, and what its rules are asked.
+- The order of a restricted product's nodes and edges, which of a move and its reverse gives an undirected edge its ends, which missing node, forbidden start or one-way move it names, that `TooLarge` comes before `OneWayMove`, that its prediction fails with the same failure, what its rules are asked, and what the panic says when one changes its answer.
 - The exact sizes that `TooLarge` reports, including `simplify`'s, and the positions that `NotAWalk` and `NoWayThrough` report.
 - The order of merged nodes and edges and of a power's edges, and which of several shortest walks or parallel edges a route takes.
 - Which legs a union by key returns, of those that are equally few.

@@ -39,8 +39,9 @@ pub fn restricted_product_size<A: Owned, E: Owned, B: Owned, F: Owned>(
 // The originals may differ in direction. Each way to follow an edge is a move of its own, and a
 // self-loop has just one.
 //
-// A rule may be asked the same thing again, and has to give the same answer. The search stops once
-// it's over the limit, so a refusal only has the counts so far.
+// A rule may be asked the same thing again, and has to give the same answer. If it doesn't,
+// building panics rather than go over the limit. The search stops once it's over the limit, so a
+// refusal only has the counts so far.
 pub fn restricted_product<A: Owned, E: Owned, B: Owned, F: Owned>(
   left: Graph<A, E>,
   right: Graph<B, F>,
@@ -96,7 +97,7 @@ pub fn restricted_product<A: Owned, E: Owned, B: Owned, F: Owned>(
   }
 
   found = survey_by_rules(moves, pairs, :directed, limit, allows_pair, allows_move)
-  graph = found.build(moves, step => allows_pair(step.to) and allows_move(step))
+  graph = found.build(moves, limit, step => allows_pair(step.to) and allows_move(step))
   proof edges_are_listed(
     moves,
     found.pairs,
@@ -114,7 +115,7 @@ pub fn restricted_product<A: Owned, E: Owned, B: Owned, F: Owned>(
     step.is_in_product(left, right, kind) and allows_pair(step.to) and allows_move(step)
   }
 
-  proof steps_are_real(graph, left, right, kind, pairs)
+  proof steps_are_real(graph, left, right, kind)
   RestrictedProduct {
     graph,
     numbers: found.numbers,
@@ -365,9 +366,23 @@ fn survey(
   found
 }
 
-// Tries the same moves again, and this time keeps them.
-fn Survey.build(self, moves: MoveTable, allows: fn(Transition) -> Bool) -> Graph<Pair, Move> {
+const changed_answer = "a rule has changed its answer"
+
+// Tries the same moves again, and this time keeps them. A rule that changes its answer may now
+// allow a move that the survey didn't count.
+fn Survey.build(
+  self,
+  moves: MoveTable,
+  limit: Limit,
+  allows: fn(Transition) -> Bool,
+) -> Graph<Pair, Move> {
   claim result.direction == @direction and result.nodes == @pairs
+  claim result.edges.size <= limit.edges
+  claim every pair in @pairs {
+    pair.left < moves.left.size and pair.right < moves.right.size
+  }
+
+  claim every step in transitions(result) { moves.all(step.from).has(step) }
   claim transitions(result) == moves.edges(@pairs, @direction, allows)
 
   var graph = Graph<Pair, Move>.new(@direction, @pairs)
@@ -383,7 +398,8 @@ fn Survey.build(self, moves: MoveTable, allows: fn(Transition) -> Bool) -> Graph
 
       step = moves.get(from, at)
       if not allows(step) or @has_reverse(node, step, allows) { continue }
-      to = @numbers.get(step.to) else panic("a rule has changed its answer")
+      to = @numbers.get(step.to) else panic(changed_answer)
+      if graph.edges.size >= limit.edges { panic(changed_answer) }
       graph.join(node, to, step.move)
     }
   }

@@ -127,7 +127,7 @@ pub fn undirected_restricted_product<A: Owned, E: Owned, B: Owned, F: Owned>(
 
   proof moves_go_both_ways(moves, left, right, kind)
   found = survey_both_ways(moves, pairs, limit, allows_pair, allows_move)
-  graph = found.build(moves, step => allows_pair(step.to) and allows_move(step))
+  graph = found.build(moves, limit, step => allows_pair(step.to) and allows_move(step))
 
   // This is quicker to prove before the lemmas add their facts.
   prove transitions(graph)
@@ -149,7 +149,7 @@ pub fn undirected_restricted_product<A: Owned, E: Owned, B: Owned, F: Owned>(
     step.is_in_product(left, right, kind) and allows_pair(step.to) and allows_move(step)
   }
 
-  proof steps_are_real(graph, left, right, kind, pairs)
+  proof steps_are_real(graph, left, right, kind)
   RestrictedProduct {
     graph,
     numbers: found.numbers,

@@ -173,13 +173,11 @@ proof fn steps_are_real<A: Owned, E: Owned, B: Owned, F: Owned>(
   left: Graph<A, E>,
   right: Graph<B, F>,
   kind: ProductKind,
-  starts: [Pair],
 ) {
   require graph.direction is :directed
     or (left.direction is :undirected and right.direction is :undirected)
-  require grows_from(graph, starts)
-  require every start in starts {
-    start.left < left.nodes.size and start.right < right.nodes.size
+  require every pair in graph.nodes {
+    pair.left < left.nodes.size and pair.right < right.nodes.size
   }
 
   require every step in transitions(graph) { step.is_in_product(left, right, kind) }

@@ -93,6 +93,13 @@ test "building stops and says that a rule has changed its answer" {
   expect three_roads(:undirected, no_edges).outcome(_ => true, asked => asked >= 12) == changed
 }
 
+test "a change that stays within the limit goes unnoticed" {
+  var asked = 0
+  request = three_roads(:directed, Limit { nodes: 2, edges: 6 })
+  size = request.size(graphops.any_pair, _ => replace(edit asked, asked + 1) >= 6)
+  expect size == Counts { nodes: 2, edges: 6 }
+}
+
 // Says yes nine times in ten.
 fn tosses(seed: u64, asked: Int) -> Bool { random.stream(seed, asked).chance(0.9) }
 
