@@ -17,13 +17,14 @@ None.
 11. A path in it translates to real paths in both originals, which go the same way.
 12. An undirected restricted product has the same nodes as the directed one, in the same order.
 13. Its predicted size is exact, and its undirected edges are what count against my limit.
+14. However I make a walk from its nodes, I get the same walk, or the same failure.
 
 ## Other rules that a user would notice
 - A graph that's exactly at the limit is built.
 - A refused power reports the edges that it had counted when it stopped, which may be fewer than it would have. A restricted product stops at the first start or move that takes it over the limit, and reports its counts with that one included. Every other refusal reports the exact size.
 - A power of 0 hops has no edges.
 - A power's edges come from each node in turn, in the order that a breadth-first search finds them. It tries a node's neighbors by their numbers, and a route is the way that it first got there. An undirected pair's edge comes from its lower node.
-- Where parallel edges would do equally well, a power's route and `walk_through` take the one that was added first.
+- Where parallel edges would do equally well, a power's route takes the one that was added first.
 - Merged nodes and edges are numbered in the order that they first appear, and the left graph comes before the right.
 - `dropped_edges()` lists edges in their originals' order, the left graph's first.
 - A union by key also merges nodes of the same graph that share a key.

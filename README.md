@@ -51,6 +51,31 @@ demo/main.stet is a longer example.
 - A union by key's legs each go as far along the walk as they can. Of those that go equally far, it takes the one with the earlier merged edge where they first differ.
 - Combining a directed graph with an undirected one fails with `MixedDirections`, except in a restricted product. `restricted_product` accepts it, and `undirected_restricted_product` fails with `DirectedOriginal`.
 
+## Making walks from their nodes
+`graph.walk_through(nodes)` makes one walk, by the first of any parallel edges, or fails with `NotAWalk` and the first position that it can't get to. **Each call reads the whole graph,** so hand many lists to `walks_through` together. It returns the same walk or failure for each, in your order:
+
+```stet
+import local/graphops { Graph }
+
+fn main() {
+  roads = Graph<Text, Text>.of(
+    :undirected,
+    ["Mill", "Square", "Harbor"],
+    [(0, 1, "Old Road"), (1, 2, "Quay Street")],
+  )
+
+  trips: List<List<Size>> = [[2, 1, 0], [0, 2]]
+  for number, outcome in roads.walks_through(trips) {
+    match outcome {
+      :walk(walk) => Console.print("Trip {number} takes {walk.edges}")  // Trip 0 takes [1, 0]
+      :not_a_walk(e) => Console.print("Trip {number} fails at {e.position}")  // Trip 1 fails at 1
+    }
+  }
+}
+```
+
+Its time goes by the graph's edges once, plus the trips' steps, and its memory just by the trips. 10,000 short trips in a graph of 2 million edges take well under a second, even through a hub.
+
 ## Restricted products
 `restricted_product` builds only the part of a product that your starting pairs can reach, by the pairs and moves that you allow. This one pairs an undirected road map with a directed automaton that says "one toll at most":
 
@@ -182,6 +207,8 @@ These hold for every call that returns, so they don't rule out a panic or a call
 - A complement and a power have the original's nodes, and no self-loops or parallel edges. A complement joins two nodes exactly when the original doesn't. A power joins them exactly when a walk of at most `hops` edges does, and its route is a real walk between them, and a shortest one.
 - A quotient, `simplify` and a union by key have one group for each key that occurs, whose members are exactly the nodes with that key. Each old edge is either a self-loop that the policy drops, or is named by exactly one new edge, which joins the groups of its ends. A new edge names at least one old edge: just one with `:keep`, and with `:merge` no two new edges are parallel.
 
+**Making walks.** `walk_through` and `walks_through` give the same walk or the same failure for the same nodes. The walk is real, has those nodes, and takes the first edge from each to the next. A failure names the first position that no walk could get to.
+
 **Translations.** Each fails with `NotAWalk` exactly when the walk isn't in the derived graph, and only a quotient's can fail otherwise. That fails with `NoSuchNode` exactly when the walk is good and `from` or `to` isn't a node of the original, and names the first that isn't. What a translation returns is a real walk in the original, and goes the same way:
 
 | From | The walk that's returned |
@@ -198,11 +225,11 @@ Most of these are compared with plain definitions, on generated graphs that are 
 - That a whole product and a line graph have every node and edge of their definitions, each once, and no others.
 - That a quotient's translation finds a way whenever there is one, and by the fewest edges.
 - The order of a restricted product's nodes and edges, which of a move and its reverse gives an undirected edge its ends, which missing node, forbidden start or one-way move it names, that `TooLarge` comes before `OneWayMove`, that its prediction fails with the same failure, what its rules are asked, and what the panic says when one changes its answer.
-- The exact sizes that `TooLarge` reports, including `simplify`'s, and the positions that `NotAWalk` and `NoWayThrough` report.
+- The exact sizes that `TooLarge` reports, including `simplify`'s, and the positions that a translation's `NotAWalk` and `NoWayThrough` report.
 - The order of merged nodes and edges and of a power's edges, and which of several shortest walks or parallel edges a route takes.
 - Which legs a union by key returns, of those that are equally few.
 - How long anything takes, and that the search in a quotient's or a union by key's translation ends without a panic.
-- `node_of`, `node_with`, `dropped_edges`, `walk_through`, `network`, and making a graph.
+- `node_of`, `node_with`, `dropped_edges`, `network`, and making a graph.
 - `Edge.leads`, which says what following an edge means, for both the code and the proofs, and `Transition.reversed`, which does the same for a move's reverse.
 
-test/large.stet also runs each construction on millions of edges, where each takes about a second or less, and translates some long walks. test/crowds.stet checks that hubs and merged edges don't slow translations down, and test/restricted.stet that a restricted product's time doesn't go by the whole product. test/dense.stet times powers of dense graphs, and test/clusters.stet and test/drawn_powers.stet time those of large graphs with dense parts, under several numberings. Indexes and arithmetic that the compiler can't prove safe are checked at run time.
+test/large.stet also runs each construction on millions of edges, where each takes about a second or less, and translates some long walks. test/crowds.stet checks that hubs and merged edges don't slow translations down, and test/restricted.stet that a restricted product's time doesn't go by the whole product. test/dense.stet times powers of dense graphs, and test/clusters.stet and test/drawn_powers.stet time those of large graphs with dense parts, under several numberings. test/trips.stet times making many walks. Indexes and arithmetic that the compiler can't prove safe are checked at run time.

@@ -1,5 +1,5 @@
 // Checks that making many walks from their nodes reads the graph just once, even through a hub.
-import graphops { Direction, Graph, Walk }
+import graphops { Direction, Graph, Walk, WalkOutcome }
 import random
 
 const time_allowed = 10s
@@ -20,25 +20,13 @@ table Shape | froms: Int | tos: Int {
 data WrongWalks { case: Text }
 data TooSlow { case: Text, time: Duration }
 
-// It gives up once it's out of time.
-fn walks_through(graph: Plain, trips: [List<Size>]) -> List<Walk> {
-  start = Clock.monotonic()
-  var walks = List<Walk>()
-  for trip in trips {
-    if Clock.monotonic() - start > time_allowed { break }
-    walks.push(graph.walk_through(trip))
-  }
-
-  walks
-}
-
 fn check(case: Str, graph: Plain, walks: [Walk]) {
   trips = walks.map(walk => walk.nodes)
   start = Clock.monotonic()
-  made = walks_through(graph, trips)
+  made = graph.walks_through(trips)
   time = Clock.monotonic() - start
   if time > time_allowed { fail TooSlow { case, time } }
-  if made != walks { fail WrongWalks { case } }
+  if made != walks.map(walk => WalkOutcome.walk(walk)) { fail WrongWalks { case } }
   Log.line("{case}: {time}")
 }
 
@@ -67,12 +55,15 @@ fn check_star() {
   check("a star", star, walks)
 }
 
-// The best of a few tries leaves out noise.
+// The best of several tries leaves out noise.
 fn time_walks(graph: Plain, trips: [List<Size>]) -> Duration {
   var best = 1h
-  for _ in 0..3 {
+  for _ in 0..10 {
     start = Clock.monotonic()
-    if walks_through(graph, trips).is_empty() { panic("each trip is a walk") }
+    if graph.walks_through(trips).any(made => made is :not_a_walk(_)) {
+      panic("each trip is a walk")
+    }
+
     best = min(best, Clock.monotonic() - start)
   }
 
