@@ -73,3 +73,6 @@ All of it was from another project, after `stet add`.
 - A million keys that might hash badly, such as multiples of 2^40 and texts that differ only in the middle, and restricted products along either diagonal of a million by a million pairs. Each took under a second.
 - Memory: predicting a restricted product of 65,601,900 edges took 13 MB.
 - Time under `stet run` and `stet test`: a union by key's translation in 200,000 legs took under a second in each.
+
+## Since these reviews
+Both bugs are fixed. So are the changing rule that got past the limit, and making many walks, for which there's now `walks_through`. The owner has settled the other gaps with no change.
