@@ -125,6 +125,13 @@ pub fn undirected_restricted_product<A: Owned, E: Owned, B: Owned, F: Owned>(
     moves_are_listed(moves, left, right, kind, step)
   }
 
+  // This makes the proofs about a refusal quick.
+  prove every whole: Graph<Pair, Move> {
+    if has_all_reached(whole, left, right, kind, starts, allows_pair, allows_move) {
+      moves.stays_in(whole, pairs, step => allows_pair(step.to) and allows_move(step))
+    }
+  }
+
   proof moves_go_both_ways(moves, left, right, kind)
   found = survey_both_ways(moves, pairs, limit, allows_pair, allows_move)
   graph = found.build(moves, limit, step => allows_pair(step.to) and allows_move(step))
@@ -187,6 +194,21 @@ fn survey_both_ways(
   allows_pair: fn(Pair) -> Bool,
   allows_move: fn(Transition) -> Bool,
 ) -> Survey fails TooLarge | OneWayMove {
+  claim if fails OneWayMove(refusal) {
+    moves.all(refusal.step.from).has(refusal.step)
+      and allows_pair(refusal.step.to)
+      and allows_move(refusal.step)
+      and if starts.all(start => allows_pair(start)) { not allows_move(refusal.step.reversed()) }
+  }
+
+  claim if fails OneWayMove(refusal) {
+    every whole: Graph<Pair, Move> {
+      if moves.stays_in(whole, starts, step => allows_pair(step.to) and allows_move(step)) {
+        whole.nodes.has(refusal.step.from)
+      }
+    }
+  }
+
   found = survey_by_rules(moves, starts, :undirected, limit, allows_pair, allows_move)
   proof all_pairs_are_needed(
     moves,
@@ -194,6 +216,7 @@ fn survey_both_ways(
     starts,
     step => allows_pair(step.to) and allows_move(step),
   )
+  prove every pair in found.pairs { starts.has(pair) or allows_pair(pair) }
   check_reverses(moves, found.pairs, step => allows_pair(step.to) and allows_move(step))
   found
 }
