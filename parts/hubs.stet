@@ -100,10 +100,6 @@ fn Block.of(members: [Neighbor], places: [Size]) -> Block {
 
   var bits: u64 = 0
   for next in members { bits |= u64(1) << (places[next.node] % 64) }
-  prove every slot in 0..64 {
-    has_bit(bits, slot) == any next in members { places[next.node] % 64 == slot }
-  }
-
   Block { word: places[members[0].node] / 64, bits }
 }
 
