@@ -93,6 +93,19 @@ test "building stops and says that a rule has changed its answer" {
   expect three_roads(:undirected, no_edges).outcome(_ => true, asked => asked >= 12) == changed
 }
 
+test "building stops at a pair that wasn't counted, though the limit has room" {
+  request = Request {
+    left: sample(:undirected, 2, [(0, 1)]),
+    right: sample(:undirected, 1, []),
+    kind: :cartesian,
+    starts: [(0, 0)],
+    limit: roomy,
+    direction: :directed,
+  }
+
+  expect request.outcome(_ => true, asked => asked >= 1) == changed
+}
+
 test "a change that stays within the limit goes unnoticed" {
   var asked = 0
   request = three_roads(:directed, Limit { nodes: 2, edges: 6 })

@@ -25,6 +25,11 @@ test "a complement ignores self-loops and counts parallel edges once" {
   expect ends_of(complement(graph, Limit { nodes: 3, edges: 2 })) == [(0, 2), (1, 2)]
 }
 
+test "a directed complement's edges are in the order of their ends" {
+  graph = sample(:directed, 3, [(0, 1), (0, 1), (2, 2), (2, 0)])
+  expect ends_of(complement(graph, roomy)) == [(0, 2), (1, 0), (1, 2), (2, 1)]
+}
+
 test "the complement of a large, sparse graph is refused" {
   expect complement(chain(:directed, 100_000), roomy) fails TooLarge {
     needed: Counts { nodes: 100_001, edges: 10_000_000_000 },

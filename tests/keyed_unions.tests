@@ -23,6 +23,17 @@ test "two networks are joined at the stops that they share" {
   ]
 }
 
+test "a union by key asks for each node's key once, the left graph's first" {
+  var asked = List<Size>()
+  (left, right) = (chain(:undirected, 2), chain(:undirected, 1))
+  _ = union_by_key(left, right, (node, _) => {
+    asked.push(node)
+    node
+  }, simple, roomy)
+
+  expect asked == [0, 1, 2, 0, 1]
+}
+
 // Reads both a node's number and its data, so that it matters which graph each comes from.
 fn key_of(number: Size, data: u8) -> Int { (number + Int(data)) % 4 }
 

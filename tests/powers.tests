@@ -128,6 +128,31 @@ test "a power of dense clusters has a plain search's edges, in its order and by 
   expect power_size(original, hops).edges == routes.size
 }
 
+// Nodes 0 and 1 have too few neighbors to be hubs, then just enough, and then more than one word.
+test "a hub's neighbors are tried by their numbers, whatever order their edges came in" {
+  (count, edge_count) = each((31, 528), (32, 561), (65, 2211))
+  shared = List.filled_by(count, at => at + 2)
+  edges = [1, 0].flat_map(hub => shared.reversed().map(node => (hub, node)))
+  near = power(sample(:undirected, count + 2, edges), 2, roomy)
+  expect near.graph.edges.size == edge_count
+  expect near.graph.edges.filter(edge => edge.from == 0).map(edge => Int(edge.to)) == shared + [1]
+  expect near.translate(near.graph.walk_through([0, 1])).nodes == [0, 2, 1]
+  expect near.translate(near.graph.walk_through([2, 3])).nodes == [2, 0, 3]
+}
+
+test "a walk in a power of a line graph translates back through both" {
+  lines = graphops.line_graph(sample(:directed, 4, [(0, 1), (1, 2), (2, 3), (3, 0)]), roomy)
+  near = power(lines.graph, 2, roomy)
+  expect near.graph.counts() == Counts { nodes: 4, edges: 8 }
+
+  made = near.graph.walks_through([[0, 2, 3], [0, 3]])
+  expect made[1] == :not_a_walk(NotAWalk { position: 1 })
+  :walk(walk) = made[0] else panic("the first trip is a walk")
+  turns = near.translate(walk)
+  expect turns.nodes == [0, 1, 2, 3]
+  expect lines.translate(turns) == Walk { nodes: [0, 1, 2, 3, 0], edges: [0, 1, 2, 3] }
+}
+
 test "a walk in a power passes its nodes in the original" (
   sketch: Sketch,
   direction: Direction,

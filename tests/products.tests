@@ -2,11 +2,18 @@ import graphops {
   Counts, Direction, Limit, MixedDirections, Motion, Move, NoSuchNode, NotAWalk, Pair, ProductKind,
   TooLarge, Walk, product, product_size,
 }
-import ./samples { Sample, Sketch, arcs_of, chain, is_walk, roomy, sample, wander }
+import ./samples { Sample, Sketch, arcs_of, chain, ends_of, is_walk, roomy, sample, wander }
 
 test "the products of two edges are a square, a cross and both together" {
   edge = chain(:undirected, 1)
   expect ProductKind.all.map(kind => product_size(edge, edge, kind).edges) == [4, 2, 6]
+}
+
+test "a product's edges move in the left, then in the right, and then in both" {
+  edge = chain(:undirected, 1)
+  graph = product(edge, edge, :strong, roomy).graph
+  expect graph.nodes.map(pair => (pair.left, pair.right)) == [(0, 0), (0, 1), (1, 0), (1, 1)]
+  expect ends_of(graph) == [(0, 2), (1, 3), (0, 1), (2, 3), (0, 3), (1, 2)]
 }
 
 test "a tensor product with one self-loop is a copy of the graph" {

@@ -45,6 +45,16 @@ test "groups come in the order that their keys first appear" {
   expect merged.node_of(3) fails NoSuchNode { node: 3 }
 }
 
+test "a quotient asks for each node's key once" {
+  var asked = List<Size>()
+  _ = quotient(chain(:undirected, 2), (node, _) => {
+    asked.push(node)
+    node
+  }, simple, roomy)
+
+  expect asked == [0, 1, 2]
+}
+
 fn simplified(direction: Direction, policy: Policy) -> List<List<Size>> {
   graph = sample(direction, 2, [(0, 1), (1, 0), (0, 1), (1, 1), (1, 1)])
   simplify(graph, policy, roomy).graph.edges.map(edge => edge.data)
