@@ -16,6 +16,7 @@ part parts/adjacency
 part parts/limits
 part parts/products
 part parts/move_tables
+part parts/surveys
 part parts/restricted_products
 part parts/undirected_products
 part parts/line_graphs
