@@ -17,6 +17,7 @@ part parts/limits
 part parts/products
 part parts/move_tables
 part parts/surveys
+part parts/product_plans
 part parts/restricted_products
 part parts/undirected_products
 part parts/line_graphs
@@ -35,3 +36,4 @@ part proofs/move_lemmas
 part proofs/edge_lemmas
 part proofs/reach_lemmas
 part proofs/order_lemmas
+part proofs/plan_lemmas

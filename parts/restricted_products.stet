@@ -28,9 +28,7 @@ pub fn restricted_product_size<A: Owned, E: Owned, B: Owned, F: Owned>(
   allows_pair: fn(Pair) -> Bool = any_pair,
   allows_move: fn(Transition) -> Bool = any_move,
 ) -> Counts fails NoSuchNode | ForbiddenStart | TooLarge {
-  pairs = start_pairs(starts, left.nodes.size, right.nodes.size, allows_pair)
-  moves = MoveTable.of(left, right, kind)
-  survey_by_rules(moves, pairs, :directed, limit, allows_pair, allows_move).counts()
+  plan_product(left, right, kind, starts, :directed, limit, allows_pair, allows_move).counts()
 }
 
 // Builds the directed graph of the starts, and of the allowed pairs and moves that they reach. The
@@ -88,40 +86,8 @@ pub fn restricted_product<A: Owned, E: Owned, B: Owned, F: Owned>(
       and any (a, b) in starts { not allows_pair(Pair { left: a, right: b }) })
   claim if fails { Survey.build never called }
 
-  pairs = start_pairs(starts, left.nodes.size, right.nodes.size, allows_pair)
-  moves = MoveTable.of(left, right, kind)
-  prove every step: Transition {
-    moves.all(step.from).has(step) == step.is_in_product(left, right, kind)
-  } by {
-    moves_are_listed(moves, left, right, kind, step)
-  }
-
-  found = survey_by_rules(moves, pairs, :directed, limit, allows_pair, allows_move)
-  graph = found.build(moves, limit, step => allows_pair(step.to) and allows_move(step))
-  proof edges_are_listed(
-    moves,
-    found.pairs,
-    :directed,
-    step => allows_pair(step.to) and allows_move(step),
-  )
-  proof edges_cover(
-    moves,
-    found.pairs,
-    :directed,
-    step => allows_pair(step.to) and allows_move(step),
-  )
-  proof edges_reach(moves, graph, pairs, step => allows_pair(step.to) and allows_move(step))
-  prove every step in transitions(graph) {
-    step.is_in_product(left, right, kind) and allows_pair(step.to) and allows_move(step)
-  }
-
-  proof steps_are_real(graph, left, right, kind)
-  RestrictedProduct {
-    graph,
-    numbers: found.numbers,
-    left_count: left.nodes.size,
-    right_count: right.nodes.size,
-  }
+  plan = plan_product(left, right, kind, starts, :directed, limit, allows_pair, allows_move)
+  plan.build(limit, allows_pair, allows_move)
 }
 
 // The node for a node of each original, or none if that pair wasn't reached.
@@ -209,50 +175,3 @@ pub spec fn transitions(graph: Graph<Pair, Move>) -> [Transition] {
 // The rules that allow everything.
 pub fn any_pair(_pair: Pair) -> Bool { true }
 pub fn any_move(_step: Transition) -> Bool { true }
-
-// A prediction and a building both search by this, so they find the same and are refused alike.
-fn survey_by_rules(
-  moves: MoveTable,
-  starts: [Pair],
-  direction: Direction,
-  limit: Limit,
-  allows_pair: fn(Pair) -> Bool,
-  allows_move: fn(Transition) -> Bool,
-) -> Survey fails TooLarge {
-  claim if succeeds {
-    result.edge_count
-      == moves.edges(
-        result.pairs,
-        direction,
-        step => allows_pair(step.to) and allows_move(step),
-      ).size
-  }
-
-  survey(moves, starts, step => allows_pair(step.to) and allows_move(step), direction, limit)
-}
-
-// The rule isn't asked until every start is known to be real.
-fn start_pairs(
-  starts: [(Int, Int)],
-  left_count: Size,
-  right_count: Size,
-  allows_pair: fn(Pair) -> Bool,
-) -> List<Pair> fails NoSuchNode | ForbiddenStart {
-  claim (fails NoSuchNode)
-    == any (a, b) in starts { not (0 <= a < left_count and 0 <= b < right_count) }
-  claim (fails ForbiddenStart)
-    == (not (fails NoSuchNode)
-      and any (a, b) in starts { not allows_pair(Pair { left: a, right: b }) })
-  claim if succeeds {
-    result.size == starts.size
-      and every at, pair in result { starts[at] == (pair.left, pair.right) and allows_pair(pair) }
-  }
-
-  var pairs = List<Pair>()
-  for (left, right) in starts { pairs.push(real_pair(left, right, left_count, right_count)) }
-  for position, pair in pairs {
-    if not allows_pair(pair) { fail ForbiddenStart { position } }
-  }
-
-  pairs
-}

@@ -1,4 +1,7 @@
 // Restricted products in which a move and its reverse share one undirected edge.
+//
+// The claims here repeat some of `restricted_product`'s, since a caller's proof only sees those of
+// the function that it calls.
 
 part of graphops
 
@@ -32,10 +35,10 @@ pub fn undirected_restricted_product_size<A: Owned, E: Owned, B: Owned, F: Owned
   allows_pair: fn(Pair) -> Bool = any_pair,
   allows_move: fn(Transition) -> Bool = any_move,
 ) -> Counts fails DirectedOriginal | NoSuchNode | ForbiddenStart | TooLarge | OneWayMove {
-  if left.direction is :directed or right.direction is :directed { fail DirectedOriginal {} }
-  pairs = start_pairs(starts, left.nodes.size, right.nodes.size, allows_pair)
-  moves = MoveTable.of(left, right, kind)
-  survey_both_ways(moves, pairs, limit, allows_pair, allows_move).counts()
+  check_undirected(left.direction, right.direction)
+  plan = plan_product(left, right, kind, starts, :undirected, limit, allows_pair, allows_move)
+  plan.check_reverses(allows_pair, allows_move)
+  plan.counts()
 }
 
 // Builds `restricted_product` as an undirected graph, with the same nodes in the same order. Each
@@ -116,53 +119,10 @@ pub fn undirected_restricted_product<A: Owned, E: Owned, B: Owned, F: Owned>(
       and any (a, b) in starts { not allows_pair(Pair { left: a, right: b }) })
   claim if fails { Survey.build never called }
 
-  if left.direction is :directed or right.direction is :directed { fail DirectedOriginal {} }
-  pairs = start_pairs(starts, left.nodes.size, right.nodes.size, allows_pair)
-  moves = MoveTable.of(left, right, kind)
-  prove every step: Transition {
-    moves.all(step.from).has(step) == step.is_in_product(left, right, kind)
-  } by {
-    moves_are_listed(moves, left, right, kind, step)
-  }
-
-  // This makes the proofs about a refusal quick.
-  prove every whole: Graph<Pair, Move> {
-    if has_all_reached(whole, left, right, kind, starts, allows_pair, allows_move) {
-      moves.stays_in(whole, pairs, step => allows_pair(step.to) and allows_move(step))
-    }
-  }
-
-  proof moves_go_both_ways(moves, left, right, kind)
-  found = survey_both_ways(moves, pairs, limit, allows_pair, allows_move)
-  graph = found.build(moves, limit, step => allows_pair(step.to) and allows_move(step))
-
-  // This is quicker to prove before the lemmas add their facts.
-  prove transitions(graph)
-    == moves.edges(graph.nodes, graph.direction, step => allows_pair(step.to) and allows_move(step))
-  proof edges_are_listed(
-    moves,
-    found.pairs,
-    :undirected,
-    step => allows_pair(step.to) and allows_move(step),
-  )
-  proof edges_cover(
-    moves,
-    found.pairs,
-    :undirected,
-    step => allows_pair(step.to) and allows_move(step),
-  )
-  proof edges_reach(moves, graph, pairs, step => allows_pair(step.to) and allows_move(step))
-  prove every step in transitions(graph) {
-    step.is_in_product(left, right, kind) and allows_pair(step.to) and allows_move(step)
-  }
-
-  proof steps_are_real(graph, left, right, kind)
-  RestrictedProduct {
-    graph,
-    numbers: found.numbers,
-    left_count: left.nodes.size,
-    right_count: right.nodes.size,
-  }
+  check_undirected(left.direction, right.direction)
+  plan = plan_product(left, right, kind, starts, :undirected, limit, allows_pair, allows_move)
+  plan.check_reverses(allows_pair, allows_move)
+  plan.build(limit, allows_pair, allows_move)
 }
 
 // The two products may have different limits, since the directed one has more edges.
@@ -186,64 +146,39 @@ pub proof fn direction_keeps_nodes(
   }
 }
 
-// A prediction and a building both search by this, so they find the same and are refused alike.
-fn survey_both_ways(
-  moves: MoveTable,
-  starts: [Pair],
-  limit: Limit,
-  allows_pair: fn(Pair) -> Bool,
-  allows_move: fn(Transition) -> Bool,
-) -> Survey fails TooLarge | OneWayMove {
-  claim if fails OneWayMove(refusal) {
-    moves.all(refusal.step.from).has(refusal.step)
-      and allows_pair(refusal.step.to)
-      and allows_move(refusal.step)
-      and if starts.all(start => allows_pair(start)) { not allows_move(refusal.step.reversed()) }
-  }
-
-  claim if fails OneWayMove(refusal) {
-    every whole: Graph<Pair, Move> {
-      if moves.stays_in(whole, starts, step => allows_pair(step.to) and allows_move(step)) {
-        whole.nodes.has(refusal.step.from)
-      }
-    }
-  }
-
-  found = survey_by_rules(moves, starts, :undirected, limit, allows_pair, allows_move)
-  proof all_pairs_are_needed(
-    moves,
-    found.pairs,
-    starts,
-    step => allows_pair(step.to) and allows_move(step),
-  )
-  prove every pair in found.pairs { starts.has(pair) or allows_pair(pair) }
-  check_reverses(moves, found.pairs, step => allows_pair(step.to) and allows_move(step))
-  found
+fn check_undirected(left: Direction, right: Direction) fails DirectedOriginal {
+  if left is :directed or right is :directed { fail DirectedOriginal {} }
 }
 
-// Fails for the first allowed move from these pairs whose reverse is forbidden.
-fn check_reverses(moves: MoveTable, pairs: [Pair], allows: fn(Transition) -> Bool)
-    fails OneWayMove {
+// Fails for the first allowed move from a reached pair whose reverse is forbidden.
+fn ProductPlan.check_reverses(
+  self,
+  allows_pair: fn(Pair) -> Bool,
+  allows_move: fn(Transition) -> Bool,
+) fails OneWayMove {
   claim if succeeds {
-    every from in pairs {
-      every step in moves.all(from) {
-        if allows(step) { allows(step.reversed()) }
+    every from in @found.pairs {
+      every step in @moves.all(from) {
+        if step.is_allowed(allows_pair, allows_move) {
+          step.reversed().is_allowed(allows_pair, allows_move)
+        }
       }
     }
   }
 
   claim if fails OneWayMove(refusal) {
-    pairs.has(refusal.step.from)
-      and moves.all(refusal.step.from).has(refusal.step)
-      and allows(refusal.step)
-      and not allows(refusal.step.reversed())
+    @found.pairs.has(refusal.step.from)
+      and @moves.all(refusal.step.from).has(refusal.step)
+      and refusal.step.is_allowed(allows_pair, allows_move)
+      and not refusal.step.reversed().is_allowed(allows_pair, allows_move)
   }
 
-  for from in pairs {
-    proof moves_differ(moves, from)
-    for at in 0..moves.count(from) {
-      step = moves.get(from, at)
-      if allows(step) and not allows(step.reversed()) { fail OneWayMove { step } }
+  for from in @found.pairs {
+    proof moves_differ(@moves, from)
+    for at in 0..@moves.count(from) {
+      step = @moves.get(from, at)
+      if not step.is_allowed(allows_pair, allows_move) { continue }
+      if not step.reversed().is_allowed(allows_pair, allows_move) { fail OneWayMove { step } }
     }
   }
 }

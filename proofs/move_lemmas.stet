@@ -90,6 +90,34 @@ proof fn moves_are_listed<A: Owned, E: Owned, B: Owned, F: Owned>(
   }
 }
 
+// The table has just the moves of the whole product.
+spec fn MoveTable.lists_product<A: Owned, E: Owned, B: Owned, F: Owned>(
+  self,
+  left: Graph<A, E>,
+  right: Graph<B, F>,
+  kind: ProductKind,
+) -> Bool {
+  every step: Transition {
+    @all(step.from).has(step) == step.is_in_product(left, right, kind)
+  }
+}
+
+proof fn table_lists_product<A: Owned, E: Owned, B: Owned, F: Owned>(
+  moves: MoveTable,
+  left: Graph<A, E>,
+  right: Graph<B, F>,
+  kind: ProductKind,
+) {
+  require moves.is_for(left, right, kind)
+  claim moves.lists_product(left, right, kind)
+
+  prove every step: Transition {
+    moves.all(step.from).has(step) == step.is_in_product(left, right, kind)
+  } by {
+    moves_are_listed(moves, left, right, kind, step)
+  }
+}
+
 proof fn moves_go_both_ways<A: Owned, E: Owned, B: Owned, F: Owned>(
   moves: MoveTable,
   left: Graph<A, E>,

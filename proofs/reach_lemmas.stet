@@ -168,18 +168,22 @@ proof fn edges_reach(
   }
 }
 
-proof fn steps_are_real<A: Owned, E: Owned, B: Owned, F: Owned>(
+// A graph that's built from a survey has each allowed move from its pairs once, and no others.
+proof fn edges_are_reached(
+  moves: MoveTable,
   graph: Graph<Pair, Move>,
-  left: Graph<A, E>,
-  right: Graph<B, F>,
-  kind: ProductKind,
+  starts: [Pair],
+  allows: fn(Transition) -> Bool,
 ) {
-  require graph.direction is :directed
-    or (left.direction is :undirected and right.direction is :undirected)
-  require every pair in graph.nodes {
-    pair.left < left.nodes.size and pair.right < right.nodes.size
-  }
+  require graph.direction is :directed or moves.is_two_way()
+  require graph.nodes.all_distinct(pair => pair) and moves.reaches(graph.nodes, starts, allows)
+  require every start in starts { graph.nodes.has(start) }
+  require transitions(graph) == moves.edges(graph.nodes, graph.direction, allows)
+  claim moves.stays_in(graph, starts, allows) and grows_from(graph, starts)
+  claim has_each_once(transitions(graph), graph.direction)
+  claim every step in transitions(graph) { allows(step) }
 
-  require every step in transitions(graph) { step.is_in_product(left, right, kind) }
-  claim is_part_of_product(graph, left, right)
+  edges_are_listed(moves, graph.nodes, graph.direction, allows)
+  edges_cover(moves, graph.nodes, graph.direction, allows)
+  edges_reach(moves, graph, starts, allows)
 }
