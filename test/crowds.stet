@@ -3,6 +3,7 @@
 // Each walk goes back and forth between nodes 0 and 1. It's timed in a bare graph, and again with
 // a crowd around those nodes.
 import graphops { Direction, Graph, Limit, Loops, Parallels, Policy, Walk }
+import ./helpers/timing { best_time, check_none_slow }
 
 const limit = Limit { nodes: 1_000_000, edges: 1_000_000 }
 const crowd_size = 20_000
@@ -24,7 +25,6 @@ type Crowd =
   | edges_in_groups  // Parallel edges from node 0 to one relative.
 
 data Case { construction: Construction, crowd: Crowd, direction: Direction, policy: Policy }
-data SlowedDown { cases: Size }
 
 // A node's data is its key. The crowd's edges come first, so a search in order has to pass them.
 fn crowded(case: Case, size: Size) -> Graph<Int, Int> {
@@ -58,7 +58,7 @@ fn back_and_forth<N: Owned, E: Owned>(graph: Graph<N, E>, ends: [Size; 2], lengt
   walk
 }
 
-// The time for one long walk and as many short ones. The best of a few tries leaves out noise.
+// The time for one long walk and as many short ones.
 fn time_walks<N: Owned, E: Owned, F>(
   derived: Graph<N, E>,
   ends: [Size; 2],
@@ -66,16 +66,11 @@ fn time_walks<N: Owned, E: Owned, F>(
 ) -> Duration {
   long = back_and_forth(derived, ends, steps)
   short = back_and_forth(derived, ends, 1)
-  var best = 1h
-  for _ in 0..5 {
-    start = Clock.monotonic()
+  best_time(5, () => {
     var length = translate(long)
     for _ in 0..steps { length += translate(short) }
-    best = min(best, Clock.monotonic() - start)
     if length < 2 * steps { panic("each step has an edge behind it") }
-  }
-
-  best
+  })
 }
 
 fn time_case(case: Case, size: Size) -> Duration {
@@ -141,5 +136,5 @@ fn main() {
     }
   }
 
-  if slow > 0 { fail SlowedDown { cases: slow } }
+  check_none_slow(slow)
 }

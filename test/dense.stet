@@ -1,6 +1,8 @@
 // Checks that a power's search doesn't read all of a dense graph's edges again from every node,
 // whatever the graph's shape. Each is timed against a complete graph, whose searches take one step.
-import graphops { Direction, Graph }
+import graphops { Direction }
+import ./helpers/shapes { Plain, lone_nodes }
+import ./helpers/timing { best_time, check_none_slow }
 
 const size = 2000
 const hops = 3
@@ -16,8 +18,6 @@ type Shape =
   | tail        // A complete half, with a chain that leads away.
   | ranked      // Each edge leads to a later node.
 
-data SlowedDown { cases: Size }
-
 fn Shape.joins(self, from: Int, to: Int) -> Bool {
   half = size / 2
   match self {
@@ -30,8 +30,8 @@ fn Shape.joins(self, from: Int, to: Int) -> Bool {
   }
 }
 
-fn graph_of(direction: Direction, joins: fn(Int, Int) -> Bool) -> Graph<Int, Int> {
-  var graph = Graph<Int, Int>.new(direction, List.filled(size, 0))
+fn graph_of(direction: Direction, joins: fn(Int, Int) -> Bool) -> Plain {
+  var graph = lone_nodes(direction, size)
   for from in 0..size {
     for to in 0..size {
       if (from < to or direction is :directed) and joins(from, to) {
@@ -43,16 +43,10 @@ fn graph_of(direction: Direction, joins: fn(Int, Int) -> Bool) -> Graph<Int, Int
   graph
 }
 
-// The best of a few tries leaves out noise.
-fn time_power(graph: Graph<Int, Int>) -> Duration {
-  var best = 1h
-  for _ in 0..3 {
-    start = Clock.monotonic()
+fn time_power(graph: Plain) -> Duration {
+  best_time(3, () => {
     if graphops.power_size(graph, hops).edges == 0 { panic("each shape has edges") }
-    best = min(best, Clock.monotonic() - start)
-  }
-
-  best
+  })
 }
 
 fn main() {
@@ -70,5 +64,5 @@ fn main() {
     }
   }
 
-  if slow > 0 { fail SlowedDown { cases: slow } }
+  check_none_slow(slow)
 }

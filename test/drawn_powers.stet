@@ -1,16 +1,16 @@
 // Checks that a power's time goes by the original and the result, on graphs that are drawn with
 // dense parts of any shape, among any other nodes, and with any numbering. Each is timed against a
 // complete graph, whose searches take one step.
-import graphops { Direction, Graph, Limit }
+import graphops { Direction, Limit }
 import random
+import ./helpers/shapes { Plain, complete }
+import ./helpers/timing { check_none_slow, time_of }
 
 const draws = 24
 const roomy = Limit { nodes: 100_000_000, edges: 100_000_000 }
 
 // Reading a dense part's edges again from each of its nodes is tens or hundreds of times slower.
 const max_slowdown = 10
-
-type Plain = Graph<Int, Int>
 
 type Shape =
   | complete
@@ -36,8 +36,6 @@ data Draw {
   other_count: Size,
   numbering: Numbering,
 }
-
-data SlowedDown { cases: Size }
 
 fn Draw.any(edit rng: random.Rng) -> Draw {
   Draw {
@@ -99,23 +97,18 @@ fn Draw.graph(self, edit rng: random.Rng) -> Plain {
   Plain.of(@direction, numbers, edges) catch _ { panic("each edge is between its nodes") }
 }
 
-fn complete(size: Size) -> Plain {
-  var graph = Plain.new(:undirected, List.filled(size, 0))
-  for to in 0..size {
-    for from in 0..to { _ = graph.add_edge(from, to, 0) }
-  }
-
-  graph
-}
-
 // The time to predict and build a power, for each million nodes and edges of the original and the
 // result.
 fn pace(graph: Plain, hops: Size) -> Duration {
-  start = Clock.monotonic()
-  size = graphops.power_size(graph, hops)
-  near = graphops.power(graph, hops, roomy).graph
-  if near.counts() != size { panic("a prediction is exact") }
-  (Clock.monotonic() - start) * 1_000_000 / (near.nodes.size + near.edges.size + graph.edges.size)
+  var made = 0
+  time = time_of(() => {
+    size = graphops.power_size(graph, hops)
+    near = graphops.power(graph, hops, roomy).graph
+    if near.counts() != size { panic("a prediction is exact") }
+    made = near.nodes.size + near.edges.size
+  })
+
+  time * 1_000_000 / (made + graph.edges.size)
 }
 
 fn main() {
@@ -133,5 +126,5 @@ fn main() {
     }
   }
 
-  if slow > 0 { fail SlowedDown { cases: slow } }
+  check_none_slow(slow)
 }

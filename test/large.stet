@@ -1,5 +1,6 @@
 // Runs each construction on a million edges or more, and checks its size against a known formula.
 import graphops { Counts, Graph, Limit, Move, Pair, Walk, simple }
+import ./helpers/shapes { chain }
 
 const side = 1000
 const limit = Limit { nodes: 10_000_000, edges: 10_000_000 }
@@ -7,11 +8,7 @@ const limit = Limit { nodes: 10_000_000, edges: 10_000_000 }
 data WrongSize { construction: Text, counts: Counts }
 data WrongWalk { construction: Text, edges: Size }
 
-fn chain(node_count: Size) -> Graph<Size, Int> {
-  var graph = Graph<Size, Int>.new(:undirected, List.filled_by(node_count, node => node))
-  for node in 1..node_count { _ = graph.add_edge(node - 1, node, 0) }
-  graph
-}
+fn first_nodes(count: Size) -> List<Size> { List.filled_by(count, node => node) }
 
 fn check_size(construction: Str, nodes: Int, edges: Int, counts: Counts) {
   if counts != Counts { nodes, edges } { fail WrongSize { construction, counts } }
@@ -26,7 +23,7 @@ fn check_length(construction: Str, edges: Int, walk: Walk) {
 fn check_keyed_union(grid: Graph<Pair, Move>) {
   both = graphops.union_by_key(grid, grid, (_, pair) => pair, simple, limit)
   check_size("union by key", side * side, 2 * side * (side - 1), both.graph.counts())
-  row = both.graph.walk_through(List.filled_by(side, node => node))
+  row = both.graph.walk_through(first_nodes(side))
   check_length("union by key", side - 1, both.translate(row)[0].walk)
 }
 
@@ -40,14 +37,11 @@ fn translate_long_walks() {
   check_length("power", length, near.translate(near.graph.walk_through(strides)))
 
   lines = graphops.line_graph(long, limit)
-  check_length(
-    "line graph",
-    length,
-    lines.translate(lines.graph.walk_through(long.nodes[..length])),
-  )
+  check_length("line graph", length, lines.translate(lines.graph.walk_through(first_nodes(length))))
 
   both = graphops.union_by_key(long, long, (node, _) => node, simple, limit)
-  check_length("union by key", length, both.translate(both.graph.walk_through(long.nodes))[0].walk)
+  end_to_end = both.graph.walk_through(first_nodes(length + 1))
+  check_length("union by key", length, both.translate(end_to_end)[0].walk)
 }
 
 fn main() {
@@ -74,7 +68,7 @@ fn main() {
 
   rows = graphops.quotient(grid, (_, pair) => pair.left, simple, limit)
   check_size("quotient", side, side - 1, rows.graph.counts())
-  corner_to_corner = rows.translate(rows.graph.walk_through(row.nodes), 0, nodes - 1)
+  corner_to_corner = rows.translate(rows.graph.walk_through(first_nodes(side)), 0, nodes - 1)
   check_length("quotient", 2 * (side - 1), corner_to_corner)
   translate_long_walks()
 }

@@ -1,49 +1,26 @@
 // Checks that a restricted product's time doesn't go by the whole product, which has 10^8 pairs or
 // more in each case.
 import graphops {
-  Counts, Graph, Limit, Pair, TooLarge, Transition, restricted_product, restricted_product_size,
+  Counts, Limit, Pair, TooLarge, Transition, restricted_product, restricted_product_size,
   undirected_restricted_product, undirected_restricted_product_size,
 }
+import ./helpers/shapes { chain, lone_nodes, star }
+import ./helpers/timing { check }
 
 const many = 100_000
 const roomy = Limit { nodes: 2_000_000, edges: 2_000_000 }
 const time_allowed = 5s
-
-type Plain = Graph<Int, Int>
-
-data WrongAnswer { case: Text }
-data TooSlow { case: Text, time: Duration }
-
-fn chain(node_count: Size) -> Plain {
-  var graph = Plain.new(:undirected, List.filled(node_count, 0))
-  for node in 1..node_count { _ = graph.add_edge(node - 1, node, 0) }
-  graph
-}
-
-fn star(leaves: Size) -> Plain {
-  var graph = Plain.new(:undirected, [0])
-  for _ in 0..leaves { _ = graph.add_edge(0, graph.add_node(0), 0) }
-  graph
-}
-
-fn check<F>(case: Str, is_right: fn() -> Bool fails F) {
-  start = Clock.monotonic()
-  if not is_right() { fail WrongAnswer { case } }
-  time = Clock.monotonic() - start
-  if time > time_allowed { fail TooSlow { case, time } }
-  Log.line("{case}: {time}")
-}
 
 fn are_close(pair: Pair) -> Bool { (pair.left - pair.right).abs() <= 1 }
 
 fn check_chains() {
   long = chain(many)
   size = Counts { nodes: 299_998, edges: 1_599_980 }
-  check("two chains, predicted", () => {
+  check("two chains, predicted", time_allowed, () => {
     restricted_product_size(long, long, :strong, [(0, 0)], roomy, are_close) == size
   })
 
-  check("two chains, built and walked", () => {
+  check("two chains, built and walked", time_allowed, () => {
     band = restricted_product(long, long, :strong, [(0, 0)], roomy, are_close)
     var diagonal = List<Size>()
     for node in 0..many { diagonal.push(band.node_of(node, node) else return false) }
@@ -63,14 +40,14 @@ fn shares_no_edge(step: Transition) -> Bool {
 
 fn check_robots() {
   floor = graphops.product(chain(100), chain(100), :cartesian, roomy).graph
-  check("two robots on a floor", () => {
+  check("two robots on a floor", time_allowed, () => {
     robots = restricted_product(floor, floor, :strong, [(0, 1)], roomy, are_near)
     robots.graph.nodes.size == 118_004
   })
 
   exact = Limit { nodes: 118_004, edges: 741_688 }
   size = Counts { nodes: 118_004, edges: 741_688 }
-  check("two robots, undirected and predicted", () => {
+  check("two robots, undirected and predicted", time_allowed, () => {
     undirected_restricted_product_size(
       floor,
       floor,
@@ -82,7 +59,7 @@ fn check_robots() {
     ) == size
   })
 
-  check("two robots, undirected and built", () => {
+  check("two robots, undirected and built", time_allowed, () => {
     robots = undirected_restricted_product(
       floor,
       floor,
@@ -100,7 +77,7 @@ fn check_robots() {
 fn check_hubs() {
   hub = star(many)
   limit = Limit { nodes: 1000, edges: 1000 }
-  check("two hubs, predicted", () => {
+  check("two hubs, predicted", time_allowed, () => {
     _ = restricted_product_size(hub, hub, :tensor, [(0, 0)], limit) catch TooLarge(_) {
       return true
     }
@@ -108,12 +85,12 @@ fn check_hubs() {
     false
   })
 
-  check("two hubs, built", () => {
+  check("two hubs, built", time_allowed, () => {
     _ = restricted_product(hub, hub, :tensor, [(0, 0)], limit) catch TooLarge(_) { return true }
     false
   })
 
-  check("two hubs, undirected", () => {
+  check("two hubs, undirected", time_allowed, () => {
     _ = undirected_restricted_product(hub, hub, :tensor, [(0, 0)], limit) catch TooLarge(_) {
       return true
     }
@@ -125,9 +102,9 @@ fn check_hubs() {
 // A hub that's paired with a dead end has no move in both, so its edges mustn't be read.
 fn check_dead_ends() {
   hub = star(many)
-  dead_ends = Plain.new(:directed, List.filled(many, 0))
+  dead_ends = lone_nodes(:directed, many)
   size = Counts { nodes: many, edges: 0 }
-  check("a hub and dead ends", () => {
+  check("a hub and dead ends", time_allowed, () => {
     starts = List.filled_by(many, node => (0, Int(node)))
     mirrored = starts.map(((left, right)) => (right, left))
     restricted_product(hub, dead_ends, :tensor, starts, roomy).graph.counts() == size
