@@ -232,4 +232,4 @@ Most of these are compared with plain definitions, on generated graphs that are 
 - `node_of`, `node_with`, `dropped_edges`, `network`, and making a graph.
 - `Edge.leads`, which says what following an edge means, for both the code and the proofs, and `Transition.reversed`, which does the same for a move's reverse.
 
-test/large.stet also runs each construction on millions of edges, where each takes about a second or less, and translates some long walks. test/crowds.stet checks that hubs and merged edges don't slow translations down, and test/restricted.stet that a restricted product's time doesn't go by the whole product. test/dense.stet times powers of dense graphs, and test/clusters.stet and test/drawn_powers.stet time those of large graphs with dense parts, under several numberings. test/trips.stet times making many walks. Indexes and arithmetic that the compiler can't prove safe are checked at run time.
+test/large.stet also runs each construction on millions of edges, where each takes about a second or less, and translates some long walks. test/crowds.stet checks that hubs and merged edges don't slow translations down, and test/restricted.stet that a restricted product's time doesn't go by the whole product. test/powers_of_dense_graphs.stet times powers of dense graphs, and test/powers_of_fixed_clusters.stet and test/powers_of_random_clusters.stet time those of large graphs with dense parts, under several numberings. test/trips.stet times making many walks. Indexes and arithmetic that the compiler can't prove safe are checked at run time.

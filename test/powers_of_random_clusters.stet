@@ -1,5 +1,5 @@
-// Checks that a power's time goes by the original and the result, on graphs that are drawn with
-// dense parts of any shape, among any other nodes, and with any numbering. Each is timed against a
+// Checks that a power's time goes by the original and the result, on random graphs with dense
+// clusters of any shape, among any other nodes, and with any numbering. Each is timed against a
 // complete graph, whose searches take one step.
 import graphops { Direction, Limit }
 import random

@@ -1,4 +1,5 @@
-// Checks that a power of a large graph with dense parts is predicted, built or refused in seconds.
+// Checks that a power of a large graph with complete clusters is predicted, built or refused in
+// seconds, under several numberings. The graphs are fixed, so their powers' sizes are checked too.
 import graphops { Counts, Limit, Power, TooLarge, power, power_size }
 import random
 import ./helpers/shapes { Plain, clustered, spaced }
