@@ -1,29 +1,21 @@
 // Rules that don't keep their answers, which may stop a restricted product but never get it over
 // its limit.
-import graphops { Counts, Direction, Limit, Pair, ProductKind, Transition }
+import graphops { Counts, Direction, Limit }
 import random
 import runtime
 import sim
 import tasks
-import ./restrictions { Restriction }
-import ./samples { Sample, roomy, sample }
+import ./restrictions { Request, Restriction, alone }
+import ./samples { roomy, sample }
 
 type Outcome = built(Counts) | failed | stopped(Text)
 
 const changed = Outcome.stopped("a rule has changed its answer")
 
-data Request {
-  left: Sample,
-  right: Sample,
-  kind: ProductKind,
-  starts: List<(Int, Int)>,
-  limit: Limit,
-  direction: Direction,
-}
-
 // Each rule's answer goes by how many times it has been asked before.
-fn Request.outcome(
-  self,
+fn outcome_of(
+  request: Request,
+  limit: Limit,
   allows_pair: concurrent fn(Int) -> Bool,
   allows_move: concurrent fn(Int) -> Bool,
 ) -> Outcome {
@@ -31,10 +23,13 @@ fn Request.outcome(
   tasks.isolated(() => {
     var pairs = 0, moves = 0
     Outcome.built(
-      @size(
-        _ => allows_pair(replace(edit pairs, pairs + 1)),
-        _ => allows_move(replace(edit moves, moves + 1)),
-      )
+      request
+        .build_by(
+          limit,
+          _ => allows_pair(replace(edit pairs, pairs + 1)),
+          _ => allows_move(replace(edit moves, moves + 1)),
+        ).graph
+        .counts()
     ) catch _ {
       :failed
     }
@@ -43,31 +38,8 @@ fn Request.outcome(
   }
 }
 
-fn Request.size(
-  self,
-  allows_pair: fn(Pair) -> Bool,
-  allows_move: fn(Transition) -> Bool,
-) -> Counts {
-  Request { left, right, kind, starts, limit, .. } = self
-  match @direction {
-    :directed => graphops.restricted_product(
-      left, right, kind, starts, limit, allows_pair, allows_move,
-    ).graph.counts()
-    :undirected => graphops.undirected_restricted_product(
-      left, right, kind, starts, limit, allows_pair, allows_move,
-    ).graph.counts()
-  }
-}
-
-fn three_roads(direction: Direction, limit: Limit) -> Request {
-  Request {
-    left: sample(:undirected, 2, [(0, 1), (0, 1), (0, 1)]),
-    right: sample(:undirected, 1, []),
-    kind: :cartesian,
-    starts: [(0, 0), (1, 0)],
-    limit,
-    direction,
-  }
+fn three_roads(direction: Direction) -> Request {
+  alone(direction, sample(:undirected, 2, [(0, 1), (0, 1), (0, 1)]), [0, 1])
 }
 
 const no_edges = Limit { nodes: 2, edges: 0 }
@@ -78,39 +50,35 @@ fn has_no_edges(outcome: Outcome) -> Bool {
 
 test "a rule for moves that starts to say yes doesn't get past the limit" {
   noes = each(0..=30)
-  outcome = three_roads(each(Direction.all), no_edges).outcome(_ => true, asked => asked >= noes)
-  expect has_no_edges(outcome)
+  request = three_roads(each(Direction.all))
+  expect has_no_edges(outcome_of(request, no_edges, _ => true, asked => asked >= noes))
 }
 
 test "a rule for pairs that starts to say yes doesn't get past the limit" {
   noes = each(0..=30)
-  request = three_roads(each(Direction.all), no_edges)
-  expect has_no_edges(request.outcome(asked => asked < 2 or asked >= 2 + noes, _ => true))
+  request = three_roads(each(Direction.all))
+  outcome = outcome_of(request, no_edges, asked => asked < 2 or asked >= 2 + noes, _ => true)
+  expect has_no_edges(outcome)
 }
 
 test "building stops and says that a rule has changed its answer" {
-  expect three_roads(:directed, no_edges).outcome(_ => true, asked => asked >= 6) == changed
-  expect three_roads(:undirected, no_edges).outcome(_ => true, asked => asked >= 12) == changed
+  expect outcome_of(three_roads(:directed), no_edges, _ => true, asked => asked >= 6) == changed
+  expect outcome_of(three_roads(:undirected), no_edges, _ => true, asked => asked >= 12) == changed
 }
 
 test "building stops at a pair that wasn't counted, though the limit has room" {
-  request = Request {
-    left: sample(:undirected, 2, [(0, 1)]),
-    right: sample(:undirected, 1, []),
-    kind: :cartesian,
-    starts: [(0, 0)],
-    limit: roomy,
-    direction: :directed,
-  }
-
-  expect request.outcome(_ => true, asked => asked >= 1) == changed
+  request = alone(:directed, sample(:undirected, 2, [(0, 1)]), [0])
+  expect outcome_of(request, roomy, _ => true, asked => asked >= 1) == changed
 }
 
 test "a change that stays within the limit goes unnoticed" {
   var asked = 0
-  request = three_roads(:directed, Limit { nodes: 2, edges: 6 })
-  size = request.size(graphops.any_pair, _ => replace(edit asked, asked + 1) >= 6)
-  expect size == Counts { nodes: 2, edges: 6 }
+  built = three_roads(:directed).build_by(
+    Limit { nodes: 2, edges: 6 },
+    graphops.any_pair,
+    _ => replace(edit asked, asked + 1) >= 6,
+  )
+  expect built.graph.counts() == Counts { nodes: 2, edges: 6 }
 }
 
 // Says yes nine times in ten.
@@ -121,26 +89,16 @@ test "rules that answer at random never get a graph over the limit" (
   seed: u64,
   direction: Direction,
 ) {
-  drawn = Restriction.busy(seed).undirected(true)
-  var request = Request {
-    left: drawn.left(),
-    right: drawn.right(),
-    kind: drawn.kind,
-    starts: drawn.starts(),
-    limit: roomy,
-    direction,
-  }
-
-  whole = request.size(graphops.any_pair, graphops.any_move)
+  request = Request { ..Restriction.busy(seed).undirected(is_symmetric: true), direction }
+  whole = request.build_by(roomy, graphops.any_pair, graphops.any_move).graph.counts()
   for percent in 70..=100 by 5 {
-    request.limit = Limit { nodes: Size(whole.nodes), edges: Size(whole.edges * percent / 100) }
+    limit = Limit { nodes: Size(whole.nodes), edges: Size(whole.edges * percent / 100) }
     for outcome in [
-      request.outcome(_ => true, asked => tosses(seed, asked)),
-      request.outcome(asked => tosses(seed, asked), _ => true),
+      outcome_of(request, limit, _ => true, asked => tosses(seed, asked)),
+      outcome_of(request, limit, asked => tosses(seed, asked), _ => true),
     ] {
       match outcome {
-        :built(size) =>
-          expect size.nodes <= request.limit.nodes and size.edges <= request.limit.edges
+        :built(size) => expect size.nodes <= limit.nodes and size.edges <= limit.edges
         :stopped(_) => expect outcome == changed
         :failed => {}
       }

@@ -1,11 +1,12 @@
 import graphops {
-  Counts, ForbiddenStart, Graph, Limit, Motion, NoSuchNode, NotAWalk, Pair, ProductKind,
+  Counts, Direction, ForbiddenStart, Graph, Limit, Motion, NoSuchNode, NotAWalk, Pair, ProductKind,
   RestrictedProduct, TooLarge, Transition, Walk, restricted_product, restricted_product_size,
 }
-import ./restrictions { Restriction, are_apart, junction, moves_of, pairs_of, shares_no_edge }
+import ./restrictions {
+  Request, Restriction, alone, are_apart, check_refusals, junction, moves_of, no_room, pairs_of,
+  robots, shares_no_edge,
+}
 import ./samples { Sample, chain, is_walk, roomy, sample, wander }
-
-const no_room = Limit { nodes: 0, edges: 0 }
 
 fn roads() -> Graph<Int, Text> {
   Graph<Int, Text>.of(
@@ -49,14 +50,6 @@ fn toll_trips(limit: Limit) -> RestrictedProduct {
   )
 }
 
-fn robots_size(floor: Sample, starts: [(Int, Int)], limit: Limit) -> Counts {
-  restricted_product_size(floor, floor, :strong, starts, limit, are_apart, shares_no_edge)
-}
-
-fn robots(floor: Sample, starts: [(Int, Int)], limit: Limit) -> RestrictedProduct {
-  restricted_product(floor, floor, :strong, starts, limit, are_apart, shares_no_edge)
-}
-
 fn star(leaves: Size) -> Sample {
   sample(:undirected, leaves + 1, List.filled_by(leaves, at => (0, at + 1)))
 }
@@ -89,13 +82,13 @@ test "only what's reached counts toward the limit" {
 }
 
 test "two robots can swap ends only if there's a siding" {
-  both = robots(junction(), [(0, 2)], roomy)
+  both = robots(:directed, junction(), [(0, 2)]).build(roomy)
   expect both.graph.counts() == Counts { nodes: 12, edges: 36 }
   expect both.node_of(2, 0) == 11
   network = both.graph.network() else panic("it's small")
   expect network.shortest_path(0, 11, List.filled(36, u32(1)))?.cost == 4
 
-  stuck = robots(chain(:undirected, 2), [(0, 2)], roomy)
+  stuck = robots(:directed, chain(:undirected, 2), [(0, 2)]).build(roomy)
   expect pairs_of(stuck) == [(0, 2), (1, 2), (0, 1)]
   expect stuck.graph.edges.size == 6
   expect stuck.node_of(2, 0) is none
@@ -120,43 +113,39 @@ test "each parallel edge makes its own moves, and a self-loop makes one" {
   }
 }
 
-fn uphill(starts: [(Int, Int)], limit: Limit) -> RestrictedProduct {
-  restricted_product(
-    chain(:undirected, 2),
-    chain(:undirected, 0),
-    :cartesian,
-    starts,
-    limit,
-    allows_move: step => step.to.left > step.from.left,
-  )
+fn goes_up(step: Transition) -> Bool { step.to.left > step.from.left }
+
+fn uphill(starts: [Int]) -> Request {
+  Request { ..alone(:directed, chain(:undirected, 2), starts), allows_move: goes_up }
 }
 
 test "a move may be allowed one way only" {
-  pairs = uphill([(1, 0)], roomy)
+  pairs = uphill([1]).build(roomy)
   expect pairs_of(pairs) == [(1, 0), (2, 0)]
   expect moves_of(pairs) == "0→1 [1, stays]"
 }
 
 test "the starts are numbered first, and a repeat counts once" {
-  pairs = uphill([(2, 0), (0, 0), (2, 0)], roomy)
+  pairs = uphill([2, 0, 2]).build(roomy)
   expect pairs_of(pairs) == [(2, 0), (0, 0), (1, 0)]
   expect moves_of(pairs) == "1→2 [0, stays], 2→0 [1, stays]"
 }
 
 test "with no starts, the graph is empty" {
-  expect uphill([], no_room).graph.counts() == Counts { nodes: 0, edges: 0 }
+  expect uphill([]).build(no_room).graph.counts() == Counts { nodes: 0, edges: 0 }
 }
 
-test "a missing node is reported before a forbidden start, whatever the limit" {
+test "in either direction, a missing node comes before a forbidden start, whatever the limit" {
   (starts, node) = each(([(1, 1), (0, 7), (9, 0)][..], 7), ([(-1, 7)][..], -1))
-  expect robots_size(junction(), starts, no_room) fails NoSuchNode { node }
-  expect robots(junction(), starts, no_room) fails NoSuchNode { node }
+  request = robots(each(Direction.all), junction(), starts)
+  expect request.size(no_room) fails NoSuchNode { node }
+  expect request.build(no_room) fails NoSuchNode { node }
 }
 
-test "the first forbidden start is reported, whatever the limit" {
-  starts = [(0, 2), (0, 2), (1, 1), (3, 3)]
-  expect robots_size(junction(), starts, no_room) fails ForbiddenStart { position: 2 }
-  expect robots(junction(), starts, no_room) fails ForbiddenStart { position: 2 }
+test "in either direction, the first forbidden start is reported, whatever the limit" {
+  request = robots(each(Direction.all), junction(), [(0, 2), (0, 2), (1, 1), (3, 3)])
+  expect request.size(no_room) fails ForbiddenStart { position: 2 }
+  expect request.build(no_room) fails ForbiddenStart { position: 2 }
 }
 
 fn unasked() -> Bool { panic("a rule was asked") }
@@ -177,15 +166,27 @@ test "the rules aren't asked about starts that have a missing node" {
   }
 }
 
-test "the rule for moves only sees allowed pairs, and is asked at most twice about a move" {
+// How often building asks about each move of two robots.
+fn times_asked() -> Map<Transition, Int> {
   var asked = Map<Transition, Int>()
-  _ = restricted_product(junction(), junction(), :strong, [(0, 2)], roomy, are_apart, step => {
+  _ = robots(:directed, junction(), [(0, 2)]).build_by(roomy, are_apart, step => {
     asked.increment(step)
     shares_no_edge(step)
   })
 
+  asked
+}
+
+test "the rule for moves only sees allowed pairs" {
+  asked = times_asked()
   expect asked.size > 36
-  expect asked.all((step, times) => are_apart(step.from) and are_apart(step.to) and times <= 2)
+  expect asked.all((step, _) => are_apart(step.from) and are_apart(step.to))
+}
+
+// Callers aren't promised this, since a rule may be asked any number of times. It's only here to
+// catch a change that adds a pass over the moves.
+test "for speed, building makes no more than two passes over the moves" {
+  expect times_asked().all((_, times) => times <= 2)
 }
 
 test "a refusal stops partway through one pair's moves" {
@@ -200,42 +201,23 @@ test "a refusal stops partway through one pair's moves" {
   expect restricted_product(hub, hub, :tensor, [(0, 0)], limit) fails TooLarge { needed, limit }
 }
 
-fn check_graph(given: Restriction) {
-  pairs = given.build(roomy)
-  expected = given.by_definition()
+fn check_graph(request: Request) {
+  pairs = request.build(roomy)
+  expected = request.by_definition()
   expect pairs.graph.direction is :directed
   expect pairs.graph.nodes == expected.nodes and pairs.graph.edges == expected.edges
-  for left in 0..given.a.node_count {
-    for right in 0..given.b.node_count {
+  for left in 0..request.left.nodes.size {
+    for right in 0..request.right.nodes.size {
       expect pairs.node_of(left, right) == expected.nodes.find(Pair { left, right })
     }
   }
 }
 
-// A refusal has the first counts that were over.
-fn check_size(given: Restriction, most_nodes: u8, most_edges: u8) {
-  expected = given.by_definition()
-  size = Counts { nodes: expected.nodes.size, edges: expected.edges.size }
-  for limit in [
-    Limit { nodes: expected.nodes.size, edges: expected.edges.size },
-    Limit { ..roomy, nodes: max(expected.nodes.size - 1, 0) },
-    Limit { ..roomy, edges: max(expected.edges.size - 1, 0) },
-    Limit { nodes: Int(most_nodes) % 16, edges: Int(most_edges) % 64 },
-  ] {
-    over = expected.history.first_where(it => it.nodes > limit.nodes or it.edges > limit.edges)
-    if over is some(needed) {
-      expect given.size(limit) fails TooLarge { needed, limit }
-      expect given.build(limit) fails TooLarge { needed, limit }
-    } else {
-      expect given.size(limit) == size and given.build(limit).graph.counts() == size
-    }
-  }
-}
-
-fn check_walk(given: Restriction, pairs: RestrictedProduct, choices: [u8]) {
+fn check_walk(request: Request, choices: [u8]) {
+  pairs = request.build(roomy)
   walk = wander(pairs.graph, choices) else return
   (left, right) = pairs.translate(walk)
-  expect is_walk(given.left(), left) and is_walk(given.right(), right)
+  expect is_walk(request.left, left) and is_walk(request.right, right)
   expect pairs.node_of(left.nodes[0], right.nodes[0]) == walk.nodes[0]
   expect pairs.node_of(left.end(), right.end()) == walk.end()
 
@@ -252,8 +234,8 @@ test "a restricted product matches its definition, and finds each of its pairs" 
   given: Restriction,
   seed: u64,
 ) {
-  check_graph(given)
-  check_graph(Restriction.busy(seed))
+  check_graph(given.directed())
+  check_graph(Restriction.busy(seed).directed())
 }
 
 test "a restricted product and its prediction are refused exactly when they're over the limit" (
@@ -262,8 +244,8 @@ test "a restricted product and its prediction are refused exactly when they're o
   most_nodes: u8,
   most_edges: u8,
 ) {
-  check_size(given, most_nodes, most_edges)
-  check_size(Restriction.busy(seed), most_nodes, most_edges)
+  check_refusals(given.directed(), most_nodes, most_edges)
+  check_refusals(Restriction.busy(seed).directed(), most_nodes, most_edges)
 }
 
 test "a walk in a restricted product is a walk in each original" (
@@ -271,16 +253,17 @@ test "a walk in a restricted product is a walk in each original" (
   seed: u64,
   choices: List<u8>,
 ) {
-  for directed in [given, Restriction.busy(seed)] {
-    check_walk(directed, directed.build(roomy), choices)
-    undirected = directed.undirected(is_symmetric: true)
-    check_walk(undirected, undirected.build_undirected(roomy), choices)
+  for drawn in [given, Restriction.busy(seed)] {
+    check_walk(drawn.directed(), choices)
+    check_walk(drawn.undirected(is_symmetric: true), choices)
   }
 }
 
 test "busy restrictions often reach many pairs, and often leave many out" {
   givens = List.filled_by(100, seed => Restriction.busy(u64(seed)))
-  sizes = givens.map(given => (given.size(roomy).nodes, given.a.node_count * given.b.node_count))
+  sizes = givens.map(
+    given => (given.directed().size(roomy).nodes, given.a.node_count * given.b.node_count)
+  )
   expect sizes.count(((reached, _)) => reached >= 10) >= 30
   expect sizes.count(((reached, all)) => 1 < reached <= all / 2) >= 15
 }

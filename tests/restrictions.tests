@@ -1,10 +1,79 @@
-// Fixed and generated arguments for a restricted product, and a plain definition of its result.
+// Fixed and generated requests for a restricted product, and a plain definition of its result.
 import graphops {
-  Counts, DirectedOriginal, Direction, Edge, ForbiddenStart, Limit, Motion, Move, NoSuchNode,
-  OneWayMove, Pair, ProductKind, RestrictedProduct, TooLarge, Transition,
+  Counts, Direction, Edge, Limit, Motion, Move, OneWayMove, Pair, ProductKind, RestrictedProduct,
+  TooLarge, Transition,
 }
 import random
-import ./samples { Sample, Sketch, arcs_of, sample }
+import ./samples { Sample, Sketch, arcs_of, roomy, sample }
+
+pub const no_room = Limit { nodes: 0, edges: 0 }
+
+// All of a restricted product's arguments but the limit. `direction` is the result's.
+pub data Request {
+  direction: Direction,
+  left: Sample,
+  right: Sample,
+  kind: ProductKind,
+  starts: List<(Int, Int)>,
+  allows_pair: fn(Pair) -> Bool = graphops.any_pair,
+  allows_move: fn(Transition) -> Bool = graphops.any_move,
+}
+
+pub fn Request.size(self, limit: Limit) -> Counts {
+  Request { left, right, kind, starts, allows_pair, allows_move, .. } = self
+  match @direction {
+    :directed =>
+      graphops.restricted_product_size(left, right, kind, starts, limit, allows_pair, allows_move)
+    :undirected => graphops.undirected_restricted_product_size(
+      left, right, kind, starts, limit, allows_pair, allows_move,
+    )
+  }
+}
+
+pub fn Request.build(self, limit: Limit) -> RestrictedProduct {
+  @build_by(limit, @allows_pair, @allows_move)
+}
+
+// Builds by other rules than its own, which may be closures that remember what they were asked.
+pub fn Request.build_by(
+  self,
+  limit: Limit,
+  allows_pair: fn(Pair) -> Bool,
+  allows_move: fn(Transition) -> Bool,
+) -> RestrictedProduct {
+  Request { left, right, kind, starts, .. } = self
+  match @direction {
+    :directed =>
+      graphops.restricted_product(left, right, kind, starts, limit, allows_pair, allows_move)
+    :undirected => graphops.undirected_restricted_product(
+      left, right, kind, starts, limit, allows_pair, allows_move,
+    )
+  }
+}
+
+// Two robots on one floor, which never share a room or a doorway.
+pub fn robots(direction: Direction, floor: Sample, starts: [(Int, Int)]) -> Request {
+  Request {
+    direction,
+    left: floor,
+    right: floor,
+    kind: :strong,
+    starts,
+    allows_pair: are_apart,
+    allows_move: shares_no_edge,
+  }
+}
+
+// A product with one node, so its pairs and moves are those of the one graph.
+pub fn alone(direction: Direction, graph: Sample, starts: [Int]) -> Request {
+  Request {
+    direction,
+    left: graph,
+    right: sample(:undirected, 1, []),
+    kind: :cartesian,
+    starts: starts.map(node => (node, 0)),
+  }
+}
 
 // A corridor from 0 to 2, with a siding in the middle.
 pub fn junction() -> Sample { sample(:undirected, 4, [(0, 1), (1, 2), (1, 3)]) }
@@ -31,8 +100,8 @@ fn spell(motion: Motion) -> Text {
   if motion is :follows(edge) { "{edge}" } else { "stays" }
 }
 
-// The seeds choose which pairs and moves are forbidden. A symmetric rule treats a move and its
-// reverse alike.
+// What a test generates to make a request from. The seeds choose which pairs and moves are
+// forbidden, and a symmetric rule treats a move and its reverse alike.
 pub data Restriction {
   a: Sketch,
   b: Sketch,
@@ -58,35 +127,43 @@ pub fn Restriction.busy(seed: u64) -> Restriction {
   }
 }
 
-pub fn Restriction.undirected(self, is_symmetric: Bool) -> Restriction {
-  Restriction { ..self, directions: (:undirected, :undirected), is_symmetric }
-}
-
 fn byte_pairs(edit rng: random.Rng, count: Size) -> List<(u8, u8)> {
   List.filled_by(count, _ => (u8(rng.below(256)), u8(rng.below(256))))
 }
 
-pub fn Restriction.left(self) -> Sample { @a.graph(@directions.0) }
-pub fn Restriction.right(self) -> Sample { @b.graph(@directions.1) }
+pub fn Restriction.directed(self) -> Request {
+  Request {
+    direction: :directed,
+    left: @a.graph(@directions.0),
+    right: @b.graph(@directions.1),
+    kind: @kind,
+    starts: @starts(),
+    allows_pair: allows_most_pairs(_, @pair_seed),
+    allows_move: allows_most_moves(_, @move_seed, @is_symmetric),
+  }
+}
+
+pub fn Restriction.undirected(self, is_symmetric: Bool) -> Request {
+  two_way = Restriction { ..self, directions: (:undirected, :undirected), is_symmetric }
+  Request { ..two_way.directed(), direction: :undirected }
+}
 
 // Real and allowed pairs, which may repeat.
-pub fn Restriction.starts(self) -> List<(Int, Int)> {
+fn Restriction.starts(self) -> List<(Int, Int)> {
   if @a.node_count == 0 or @b.node_count == 0 { return [] }
   @picks
     .map(((left, right)) => (Int(left) % @a.node_count, Int(right) % @b.node_count))
-    .filter(((left, right)) => @allows_pair(Pair { left, right }))
+    .filter(((left, right)) => allows_most_pairs(Pair { left, right }, @pair_seed))
 }
 
-pub fn Restriction.allows_pair(self, pair: Pair) -> Bool {
-  mostly(@pair_seed, [pair.left, pair.right])
-}
+fn allows_most_pairs(pair: Pair, seed: u8) -> Bool { mostly(seed, [pair.left, pair.right]) }
 
-pub fn Restriction.allows_move(self, step: Transition) -> Bool {
+fn allows_most_moves(step: Transition, seed: u8, is_symmetric: Bool) -> Bool {
   Transition { from, move, to } = step
   edges = [move.left, move.right].map(motion => if motion is :follows(edge) { edge } else { 99 })
-  is_flipped = @is_symmetric and (to.left, to.right) < (from.left, from.right)
+  is_flipped = is_symmetric and (to.left, to.right) < (from.left, from.right)
   (a, b) = if is_flipped { (to, from) } else { (from, to) }
-  mostly(@move_seed, [a.left, a.right, edges[0], edges[1], b.left, b.right])
+  mostly(seed, [a.left, a.right, edges[0], edges[1], b.left, b.right])
 }
 
 // True about four times in five.
@@ -96,70 +173,46 @@ fn mostly(seed: u8, numbers: [Int]) -> Bool {
   hash % 5 != 0
 }
 
-pub fn Restriction.size(self, limit: Limit) -> Counts fails NoSuchNode | ForbiddenStart | TooLarge {
-  graphops.restricted_product_size(
-    @left(),
-    @right(),
-    @kind,
-    @starts(),
-    limit,
-    pair => @allows_pair(pair),
-    step => @allows_move(step),
-  )
-}
-
-pub fn Restriction.build(self, limit: Limit) -> RestrictedProduct
-    fails NoSuchNode | ForbiddenStart | TooLarge {
-  graphops.restricted_product(
-    @left(),
-    @right(),
-    @kind,
-    @starts(),
-    limit,
-    pair => @allows_pair(pair),
-    step => @allows_move(step),
-  )
-}
-
-pub fn Restriction.undirected_size(self, limit: Limit) -> Counts
-    fails DirectedOriginal | NoSuchNode | ForbiddenStart | TooLarge | OneWayMove {
-  graphops.undirected_restricted_product_size(
-    @left(),
-    @right(),
-    @kind,
-    @starts(),
-    limit,
-    pair => @allows_pair(pair),
-    step => @allows_move(step),
-  )
-}
-
-pub fn Restriction.build_undirected(self, limit: Limit) -> RestrictedProduct
-    fails DirectedOriginal | NoSuchNode | ForbiddenStart | TooLarge | OneWayMove {
-  graphops.undirected_restricted_product(
-    @left(),
-    @right(),
-    @kind,
-    @starts(),
-    limit,
-    pair => @allows_pair(pair),
-    step => @allows_move(step),
-  )
+// Tries limits at the size, just under it and anywhere. A refusal has the first counts that were
+// over, and only a request that fits is refused for a one-way move.
+pub fn check_refusals(request: Request, most_nodes: u8, most_edges: u8) {
+  directed = request.by_definition()
+  is_undirected = request.direction is :undirected
+  expected = if is_undirected { directed.undirected() } else { directed }
+  size = Counts { nodes: expected.nodes.size, edges: expected.edges.size }
+  for limit in [
+    Limit { nodes: expected.nodes.size, edges: expected.edges.size },
+    Limit { ..roomy, nodes: max(expected.nodes.size - 1, 0) },
+    Limit { ..roomy, edges: max(expected.edges.size - 1, 0) },
+    Limit { nodes: Int(most_nodes) % 16, edges: Int(most_edges) % 64 },
+  ] {
+    over = expected.history.first_where(it => it.nodes > limit.nodes or it.edges > limit.edges)
+    if over is some(needed) {
+      expect request.size(limit) fails TooLarge { needed, limit }
+      expect request.build(limit) fails TooLarge { needed, limit }
+    } else if is_undirected and directed.first_one_way() is some(step) {
+      expect request.size(limit) fails OneWayMove { step }
+      expect request.build(limit) fails OneWayMove { step }
+    } else {
+      expect request.size(limit) == size and request.build(limit).graph.counts() == size
+    }
+  }
 }
 
 // `history` has the counts after each start and each edge.
 pub data Definition { nodes: List<Pair>, edges: List<Edge<Move>>, history: List<Counts> }
 
-pub fn Restriction.by_definition(self) -> Definition {
+// The directed result, whichever direction is asked for.
+pub fn Request.by_definition(self) -> Definition {
   var nodes = List<Pair>(), edges = List<Edge<Move>>(), history = List<Counts>()
-  for (left, right) in @starts() {
+  for (left, right) in @starts {
     nodes.push_unique(Pair { left, right })
     history.push(Counts { nodes: nodes.size, edges: 0 })
   }
 
   var from: Size = 0
   while from < nodes.size {
-    for step in moves_in_order(@left(), @right(), @kind, nodes[from]) {
+    for step in moves_in_order(@left, @right, @kind, nodes[from]) {
       if not @allows_move(step) or not @allows_pair(step.to) { continue }
       nodes.push_unique(step.to)
       to = nodes.find(step.to) else panic("it was just added")
@@ -186,7 +239,7 @@ pub fn Definition.undirected(self) -> Definition {
 }
 
 // The first move of a directed result whose reverse isn't in it.
-pub fn Definition.first_one_way(self) -> Transition? {
+fn Definition.first_one_way(self) -> Transition? {
   edge = try @edges.first_where(edge => not @edges.has(backward(edge)))
   Transition { from: @nodes[edge.from], move: edge.data, to: @nodes[edge.to] }
 }

@@ -67,7 +67,7 @@ test "a restricted product refuses a walk at its first wrong step" (
   given: Restriction,
   slip: Slip,
 ) {
-  pairs = given.build(roomy)
+  pairs = given.directed().build(roomy)
   (walk, position) = wrong_walk(pairs.graph, slip) else return
   expect pairs.translate(walk) fails NotAWalk { position }
 }
@@ -76,7 +76,7 @@ test "an undirected restricted product refuses a walk at its first wrong step" (
   given: Restriction,
   slip: Slip,
 ) {
-  pairs = given.undirected(is_symmetric: true).build_undirected(roomy)
+  pairs = given.undirected(is_symmetric: true).build(roomy)
   (walk, position) = wrong_walk(pairs.graph, slip) else return
   expect pairs.translate(walk) fails NotAWalk { position }
 }
