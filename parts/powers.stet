@@ -184,22 +184,21 @@ type Search {
   direction: Direction,
   max_hops: Size,
   neighbors: List<List<Neighbor>>,
-  hubs: List<Hub?>,
+  hubs: Hubs,
   covered: Covered,
   reached: BitSet,
 }
-  claim every node: Int { not @reached.has(node) and not @covered.has(node) }
-  claim @hubs.size == @neighbors.size
-    and every node, hub in @hubs { is_hub_for(hub, @neighbors[node], @covered.places) }
+  claim every node: Int { not @reached.has(node) }
+  claim every place: Int { not @covered.has(place) }
+  claim @hubs.are_for(@neighbors)
   claim every list in @neighbors {
     every next in list { next.node < @neighbors.size }
   }
 
 fn Search.of<N: Owned, E: Owned>(graph: Graph<N, E>, max_hops: Size) -> Search {
   neighbors = graph.neighbors()
-  places = places_for(neighbors)
-  hubs = hubs_for(neighbors, places)
-  covered = Covered { words: List.filled(word_count(places), u64(0)), places }
+  hubs = Hubs.of(neighbors)
+  covered = Covered.new(hubs)
   Search { direction: graph.direction, max_hops, neighbors, hubs, covered, reached: BitSet.new() }
 }
 
@@ -223,23 +222,24 @@ fn Search.grow(edit self, root: Size, edit trees: List<Branch>) {
     invariant is_tree(trees, first, root, @neighbors, @max_hops)
     invariant is_explored(trees, first, parent, @neighbors, @max_hops)
     invariant marks_tree(@reached, trees, first)
-    invariant @covered.places == old @covered.places
-    invariant every node: Int {
-      if @covered.has(node) { @reached.has(node) }
-    }
-
+    invariant @covered.are_reached(@hubs.places, @reached)
     invariant parent == trees.size or trees[trees.size - 1].hops <= trees[parent].hops + 1
 
     if parent == trees.size or trees.size == full or trees[parent].hops == @max_hops { break }
     Branch { node, hops, .. } = trees[parent]
     spec before = trees
-    few = if @hubs[node] is some(hub) {
-      @covered.visit(hub, @neighbors[node], @reached)
+
+    // Only a hub has a shortcut, which hubs.stet explains.
+    to_try: ToTry = if @hubs.by_node[node] is some(hub) {
+      @covered.visit(hub, @neighbors[node], @hubs.places, @reached)
     } else {
-      none
+      :all
     }
 
-    onward = if few is some(list) { list[..] } else { @neighbors[node][..] }
+    onward = match to_try {
+      :all => @neighbors[node][..]
+      :only(few) => few[..]
+    }
 
     for done, next in onward {
       invariant before.is_prefix_of(trees) and trees[trees.size - 1].hops <= hops + 1
