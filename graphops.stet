@@ -12,6 +12,8 @@ import random
 
 part parts/graphs
 part parts/walks
+part parts/trips
+part parts/search_trees
 part parts/adjacency
 part parts/limits
 part parts/products

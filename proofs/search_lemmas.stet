@@ -252,18 +252,6 @@ proof fn edges_add_up(
     <= edges_before(end, neighbors, direction, hops)
 }
 
-proof fn ancestor_is_parent(trees: [Branch], tip: Int, hops: Int) {
-  require is_forest(trees) and 0 <= tip < trees.size and 0 <= hops < trees[tip].hops
-
-  about ancestor(trees, tip, hops)
-
-  decreases tip
-
-  claim ancestor(trees, tip, hops) == trees[ancestor(trees, tip, hops + 1)].parent
-
-  if trees[tip].hops > hops + 1 { ancestor_is_parent(trees, trees[tip].parent, hops) }
-}
-
 spec fn follows_neighbors(trees: [Branch], neighbors: [List<Neighbor>]) -> Bool {
   is_forest(trees) and every branch in trees {
     branch.node < neighbors.size
