@@ -31,6 +31,7 @@ part parts/merging
 part parts/quotients
 part parts/keyed_unions
 part parts/networks
+part proofs/adjacency_lemmas
 part proofs/merge_lemmas
 part proofs/search_lemmas
 part proofs/leg_lemmas

@@ -38,7 +38,7 @@ pub fn complement<N: Owned, E: Owned>(original: Graph<N, E>, limit: Limit) -> Gr
       and (every number, node in result.nodes { node == number })
       and result.is_simple()
       and every from in 0..original.nodes.size, to in 0..original.nodes.size {
-        if is_possible(from, to, original.nodes.size, original.direction) {
+        if is_simple_edge(from, to, original.nodes.size, original.direction) {
           has_edge(result.edges, from, to)
             or any edge in original.edges { edge.leads(from, to, original.direction) }
         }
@@ -54,7 +54,7 @@ pub fn complement<N: Owned, E: Owned>(original: Graph<N, E>, limit: Limit) -> Gr
 
 // For each node, the other nodes that it leads to. An undirected edge is listed at its lower end.
 fn Graph.partners(self) -> List<Set<Int>> {
-  claim result.size == @nodes.size and are_possible(result, @direction)
+  claim result.size == @nodes.size and are_simple_edges(result, @direction)
   claim every edge in @edges { is_listed(edge.from, edge.to, result, @direction) }
   claim every from, joined in result {
     every to in joined {
@@ -84,7 +84,7 @@ fn count_gaps(partners: [Set<Int>], direction: Direction) -> Counts {
 }
 
 fn build_complement(partners: [Set<Int>], direction: Direction) -> Graph<Size, Gap> {
-  proved require are_possible(partners, direction)
+  proved require are_simple_edges(partners, direction)
   claim result.direction == direction and result.nodes.size == partners.size
   claim every number, node in result.nodes { node == number }
   claim result.edges.size == gaps_before(partners.size, partners, direction)
@@ -111,13 +111,9 @@ fn Direction.first_partner(self, node: Size) -> Size {
   if self is :directed { 0 } else { node }
 }
 
-spec fn is_possible(from: Int, to: Int, node_count: Int, direction: Direction) -> Bool {
-  0 <= to < node_count and if direction is :directed { from != to } else { from < to }
-}
-
-spec fn are_possible(partners: [Set<Int>], direction: Direction) -> Bool {
+spec fn are_simple_edges(partners: [Set<Int>], direction: Direction) -> Bool {
   every from, joined in partners {
-    every to in joined { is_possible(from, to, partners.size, direction) }
+    every to in joined { is_simple_edge(from, to, partners.size, direction) }
   }
 }
 
@@ -129,7 +125,7 @@ spec fn is_listed(from: Size, to: Size, partners: [Set<Int>], direction: Directi
 spec fn are_gaps(edges: [Edge<Gap>], partners: [Set<Int>], direction: Direction) -> Bool {
   every edge in edges {
     edge.from < partners.size
-      and is_possible(edge.from, edge.to, partners.size, direction)
+      and is_simple_edge(edge.from, edge.to, partners.size, direction)
       and not partners[edge.from].has(edge.to)
       and edge.data == Gap { from: edge.from, to: edge.to }
   }
@@ -149,7 +145,7 @@ spec fn has_gaps_before(
     }
   })
     and every a in 0..partners.size, b in 0..partners.size {
-      if (a < from or (a == from and b < to)) and is_possible(a, b, partners.size, direction) {
+      if (a < from or (a == from and b < to)) and is_simple_edge(a, b, partners.size, direction) {
         partners[a].has(b) or has_edge(edges, a, b)
       }
     }

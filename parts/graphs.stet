@@ -104,6 +104,12 @@ pub spec fn Graph.is_simple(self) -> Bool {
   }
 }
 
+// Whether a complement or a power on this many nodes could have this edge. They have no self-loops,
+// and list an undirected pair just once, from its lower node.
+spec fn is_simple_edge(from: Int, to: Int, node_count: Int, direction: Direction) -> Bool {
+  0 <= to < node_count and if direction is :directed { from != to } else { from < to }
+}
+
 spec fn has_edge<E: Owned>(edges: [Edge<E>], from: Int, to: Int) -> Bool {
   any edge in edges { edge.from == from and edge.to == to }
 }

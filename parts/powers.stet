@@ -117,7 +117,7 @@ pub spec fn Power.joins_near_pairs<N: Owned, E: Owned>(
     })
     and every from in 0..original.nodes.size {
       every to in 0..original.nodes.size {
-        if is_possible(from, to, original.nodes.size, original.direction)
+        if is_simple_edge(from, to, original.nodes.size, original.direction)
             and original.reaches(from, to, hops) {
           has_edge(@graph.edges, from, to)
         }
@@ -175,7 +175,7 @@ pub spec fn Graph.near_pairs(self, hops: Int) -> Int {
 
 spec fn Graph.near_pairs_from(self, from: Int, hops: Int) -> Int {
   range_list(0, @nodes.size)
-    .count(to => is_possible(from, to, @nodes.size, @direction) and @reaches(from, to, hops))
+    .count(to => is_simple_edge(from, to, @nodes.size, @direction) and @reaches(from, to, hops))
 }
 
 // A breadth-first search that can be run from one node after another. Between runs, `reached` and
@@ -322,7 +322,7 @@ fn Search.build(edit self) -> Power {
     for tip in first..trees.size {
       invariant graph.edges.size
         == before + trees[first..tip].count(
-          branch => is_possible(root, branch.node, @neighbors.size, @direction)
+          branch => is_simple_edge(root, branch.node, @neighbors.size, @direction)
         )
 
       invariant are_routes(graph.edges, trees, tips)
@@ -332,7 +332,7 @@ fn Search.build(edit self) -> Power {
       }
 
       invariant every at in first..tip {
-        if is_possible(root, trees[at].node, @neighbors.size, @direction) {
+        if is_simple_edge(root, trees[at].node, @neighbors.size, @direction) {
           has_edge(graph.edges, root, trees[at].node)
         }
       }

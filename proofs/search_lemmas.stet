@@ -2,14 +2,6 @@
 
 part of graphops
 
-proof fn dedup_keeps_nodes(exits: [Neighbor]) {
-  spec kept = exits.deduped_by(exit => exit.node)
-  claim every exit in kept { exits.has(exit) }
-  claim every exit in exits { leads_to(kept, exit.node) }
-
-  if exits.size > 0 { dedup_keeps_nodes(exits[..exits.size - 1]) }
-}
-
 // The branches from `first` on are a tree from the root, nearest first, with no node twice.
 spec fn is_tree(
   trees: [Branch],
@@ -158,7 +150,7 @@ proof fn tree_has_near_nodes(
 
 spec fn edges_from(root: Int, neighbors: [List<Neighbor>], direction: Direction, hops: Int) -> Int {
   range_list(0, neighbors.size).count(
-    to => is_possible(root, to, neighbors.size, direction) and is_near(neighbors, root, to, hops)
+    to => is_simple_edge(root, to, neighbors.size, direction) and is_near(neighbors, root, to, hops)
   )
 }
 
@@ -202,7 +194,7 @@ proof fn tree_counts_edges(
 ) {
   require is_tree(trees, first, root, neighbors, max_hops)
   require is_explored(trees, first, trees.size, neighbors, max_hops)
-  claim trees[first..].count(branch => is_possible(root, branch.node, neighbors.size, direction))
+  claim trees[first..].count(branch => is_simple_edge(root, branch.node, neighbors.size, direction))
     == edges_from(root, neighbors, direction, max_hops)
 
   prove every node in 0..neighbors.size {
@@ -222,9 +214,9 @@ spec fn has_node(tree: [Branch], node: Int) -> Bool {
 proof fn count_by_node(tree: [Branch], root: Int, node_count: Int, direction: Direction) {
   require tree.all_distinct(branch => branch.node)
     and every branch in tree { branch.node < node_count }
-  claim tree.count(branch => is_possible(root, branch.node, node_count, direction))
+  claim tree.count(branch => is_simple_edge(root, branch.node, node_count, direction))
     == range_list(0, node_count)
-      .count(to => is_possible(root, to, node_count, direction) and has_node(tree, to))
+      .count(to => is_simple_edge(root, to, node_count, direction) and has_node(tree, to))
 
   if tree.last() is some(last) {
     rest = tree[..tree.size - 1]
@@ -232,8 +224,8 @@ proof fn count_by_node(tree: [Branch], root: Int, node_count: Int, direction: Di
     count_differs_at(
       range_list(0, node_count),
       last.node,
-      to => is_possible(root, to, node_count, direction) and has_node(tree, to),
-      to => is_possible(root, to, node_count, direction) and has_node(rest, to),
+      to => is_simple_edge(root, to, node_count, direction) and has_node(tree, to),
+      to => is_simple_edge(root, to, node_count, direction) and has_node(rest, to),
     )
   }
 }
@@ -297,7 +289,7 @@ spec fn are_near_pairs(
   max_hops: Int,
 ) -> Bool {
   every at, edge in edges {
-    is_possible(edge.from, edge.to, neighbors.size, direction)
+    is_simple_edge(edge.from, edge.to, neighbors.size, direction)
       and edge.data.hops <= max_hops
       and is_distance(neighbors, edge.from, edge.to, edge.data.hops)
       and every earlier in 0..at {
@@ -316,7 +308,7 @@ spec fn has_near_pairs(
 ) -> Bool {
   every from in 0..end {
     every to in 0..neighbors.size {
-      if is_possible(from, to, neighbors.size, direction)
+      if is_simple_edge(from, to, neighbors.size, direction)
           and is_near(neighbors, from, to, max_hops) {
         has_edge(edges, from, to)
       }
