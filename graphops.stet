@@ -29,6 +29,7 @@ part parts/powers
 part parts/hubs
 part parts/merging
 part parts/quotients
+part parts/ways_through
 part parts/keyed_unions
 part parts/networks
 part proofs/adjacency_lemmas

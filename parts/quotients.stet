@@ -151,84 +151,16 @@ pub fn Quotient.translate(self, walk: Walk, from: Int? = none, to: Int? = none) 
   }
 
   @graph.check_walk(walk)
-  if from is some(node) { _ = @node_of(node) }
-  if to is some(node) { _ = @node_of(node) }
-
-  // This is a breadth-first search. A state is a position in the walk and a node of its group, and
-  // `positions` has the position for each branch of the tree.
-  starts = @starts_in(walk.nodes[0], from)
-  var tree = starts.map(node => Branch { node, hops: 0 })
-  var positions = List.filled(starts.size, Size(0))
-  var seen = Set.of(starts.map(node => (Size(0), node)))
-  var parent: Size = 0
-  while parent < tree.size {
-    invariant is_forest(tree) and positions.size == tree.size
-    invariant every branch in tree { branch.hops > 0 or from is none or from == branch.node }
-    invariant every original: Original, policy: Policy {
-      if @comes_from(original, policy) {
-        original.has_forest(tree) and @keeps_to(walk, tree, positions)
-      }
-    }
-
-    Branch { node, hops, .. } = tree[parent]
-    position = positions[parent]
-    if position == walk.edges.size and (to is none or to == node) {
-      path = walk_from_root(tree, parent)
-      proof path_keeps_to_walk(self, walk, tree, positions, parent, path, hops)
-      return path
-    }
-
-    for (exit, next) in @ways_on(node, walk, position) {
-      invariant is_forest(tree) and positions.size == tree.size and parent < tree.size
-      invariant tree[parent].node == node
-        and tree[parent].hops == hops
-        and positions[parent] == position
-      invariant every branch in tree { branch.hops > 0 or from is none or from == branch.node }
-      invariant every original: Original, policy: Policy {
-        if @comes_from(original, policy) {
-          original.has_forest(tree) and @keeps_to(walk, tree, positions)
-        }
-      }
-
-      if seen.has((next, exit.node)) { continue }
-      seen.add((next, exit.node))
-      tree.push(Branch { node: exit.node, hops: hops + 1, edge: exit.edge, parent })
-      positions.push(next)
-    }
-
-    parent += 1
-  }
-
-  fail NoWayThrough { position: positions.max() else 0 }
+  @check_node(from)
+  @check_node(to)
+  @shortest_way(walk, from, to)
 }
 
-// The members of a group that a translation may start at.
-fn Quotient.starts_in(self, group: Size, from: Int?) -> List<Size> {
-  node = from else return @graph.nodes[group].members
-  if @plan.new_nodes.get(node) == group { [node] } else { [] }
-}
-
-// The exits that take the walk's next step or stay in the group, each with the position after it.
-fn Quotient.ways_on(self, node: Size, walk: Walk, position: Size) -> List<(Neighbor, Size)> {
-  claim every (exit, next) in result {
-    (next == position and @inner_exits[node].has(exit))
-      or (next == position + 1
-        and position < walk.edges.size
-        and @step_exits[node].has(exit)
-        and exit.edge < @plan.new_edges.size
-        and @plan.new_edges[exit.edge] == walk.edges[position])
+// Fails if a node was given, and the original doesn't have it.
+fn Quotient.check_node(self, node: Int?) fails NoSuchNode {
+  if node is some(number) and not 0 <= number < @plan.new_nodes.size {
+    fail NoSuchNode { node: number }
   }
-
-  var ways = List<(Neighbor, Size)>()
-  if walk.edges.get(position) is some(step) {
-    for exit in @plan.skip_to(step, @step_exits[node]) {
-      if @plan.new_edges[exit.edge] != step { break }
-      ways.push((exit, position + 1))
-    }
-  }
-
-  for exit in @inner_exits[node] { ways.push((exit, position)) }
-  ways
 }
 
 // A number was given, and it isn't one of this graph's nodes.
