@@ -27,7 +27,7 @@
 - A quotient's translation counts edges, whatever their data says. Which of several shortest walks it is isn't promised.
 - A quotient's translation, including `simplify`'s, fails with `NotAWalk` first, then with `NoSuchNode` for `from`, and then for `to`. All three come before any search.
 - `NoWayThrough` names the furthest group in the walk that the original can get to. It's also the failure for a `from` or a `to` that's a real node, but isn't in the walk's first or last group.
-- In a union by key, each leg in turn goes as far along the walk as any leg that starts at that step could. A jump between two nodes that share a key starts a new leg, even within one original.
+- In a union by key, each leg in turn goes as far along the walk as any leg that starts at that step could. A jump between two nodes that share a key starts a new leg, even within one original. A walk with no steps has one leg.
 - Of legs that go equally far, the one that's taken has the earlier merged edge at the first step where they differ. If that's the same undirected edge, whose ends share a key, it's followed from its `from` to its `to`.
 - A union by key's translation isn't slowed by edges that aren't behind my walk's steps, and doesn't grow with the square of the walk's length.
 

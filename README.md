@@ -1,130 +1,97 @@
 # graphops
-A Stet package that builds graphs from your graphs: unions, complements, products, powers, line graphs and quotients. Every derived node and edge names its origin, paths translate back to the originals, and a graph that would be over your size limit is refused before it's built.
+graphops is a Stet package that builds new graphs from yours: unions, complements, products, powers, line graphs and quotients. Many questions are easier to ask of such a graph, and the package turns a path that you find there back into a path in your own. Every new node and edge names its origin, and a graph that would be over your size limit is refused before it's built.
 
 Add it to your project with `stet add PATH/TO/THIS/FOLDER local/graphops`.
 
+## From a question to a path
+Two couriers each take one road in every round. How soon can they swap places? In the product of the town with itself, a node says where they both are, so the answer is a shortest path.
+
 ```stet
-import local/graphops { Graph, Limit }
+import local/graphops { Graph, Limit, Walk }
 
 fn main() {
   // Nodes and edges hold any data, and are numbered from 0 in the order they're given.
-  roads = Graph<Text, Text>.of(
+  town = Graph<Text, Text>.of(
     :undirected,
-    ["Mill", "Square", "Harbor"],
-    [(0, 1, "Old Road"), (1, 2, "Quay Street")],
+    ["Mill", "Square", "Market", "Harbor"],
+    [(0, 1, "Old Road"), (1, 2, "High Street"), (2, 3, "Quay Street")],
   )
 
-  size = graphops.line_graph_size(roads)
-  Console.print("{size.nodes} nodes, {size.edges} edge")  // 2 nodes, 1 edge
+  // Predict the size.
+  size = graphops.product_size(town, town, :tensor)
+  Console.print("{size.nodes} nodes and {size.edges} edges")
 
-  // A derived graph's data is its origins, which `map` can turn into data of your own.
-  lines = graphops.line_graph(roads, Limit { nodes: 1000, edges: 10_000 })
-  named = lines.graph.map(road => roads.edges[road.edge].data, turn => roads.nodes[turn.node])
-  Console.print("{named.nodes[0]} ends at {named.edges[0].data}")  // Old Road ends at Square
+  // Build the graph. This would fail with TooLarge if it were over the limit.
+  pairs = graphops.product(town, town, :tensor, Limit { nodes: 1000, edges: 10_000 })
 
-  trip = lines.translate(lines.graph.walk_through([1, 0]))
-  Console.print(trip.nodes.map(node => roads.nodes[node]).join(", "))  // Harbor, Square, Mill
+  // Find a path with Stet's graph package. Each round costs 1.
+  network = pairs.graph.network() else panic("the limit is far below a network's")
+  costs = List.filled(pairs.graph.edges.size, u32(1))
+  path = network.shortest_path(pairs.node_of(0, 3), pairs.node_of(3, 0), costs) else {
+    Console.print("They can't swap places.")
+    return
+  }
+
+  // Translate it back, into a walk in the town for each courier.
+  (first, second) = pairs.translate(Walk.of(path))
+  Console.print(first.nodes.map(node => town.nodes[node]).join(", "))
+  Console.print(second.nodes.map(node => town.nodes[node]).join(", "))
 }
 ```
 
-demo/main.stet is a longer example.
+It prints:
+
+```text
+16 nodes and 18 edges
+Mill, Square, Market, Harbor
+Harbor, Market, Square, Mill
+```
+
+The other constructions work in the same way, and demo/main.stet shows more of them. A path is a `Walk`, which lists its nodes and its edges. A result's `graph` is an ordinary `Graph`, so it can go into another construction. Its data is its origins, which `map` can turn into data of your own.
+
+## What's proved
+- **Sizes are exact.** A prediction has the result's counts, and no result is over your limit. A construction is refused for size only if it wouldn't fit, and then it never starts to build. That `simplify` works out the right size to refuse is only tested. A restricted product's prediction succeeds exactly when building it does.
+- **Origins are true.** Every node and edge names something real, and each edge joins what its origin says.
+- **Most results have exactly the nodes and edges that they should.** That's proved for a disjoint union, a complement, a power, a restricted product, and a quotient or a union by key under your policy. A power's routes are shortest walks. An undirected restricted product has the directed one's nodes in the same order, and each of its edges is allowed both ways.
+- **A translation is a real walk in the original, and goes the same way as yours.** It fails with `NotAWalk` exactly when your walk isn't in the derived graph, and only a quotient's can fail otherwise. A quotient's keeps to the ends that you ask for, and says `NoSuchNode` exactly when your walk is good and the original lacks one of them. A union by key's has as few legs as it can.
+- **A restricted product fails only for a true reason.** It reports a directed original for an undirected result, a missing node or a forbidden start exactly when that's the first of those faults. A refusal's counts are no more than the finished result would have, and a move that it calls one-way really is.
+- **`walk_through` and `walks_through` agree.** The walk is real, has your nodes, and takes the first edge from each to the next. A failure names the first position that no walk could get to.
+
+These hold for every call that returns, so they don't rule out a panic or a call that never ends. They're proved with Ints as the data and the keys, for any `key` that depends only on a node's number and data, and for any rules that keep their answers. A restricted product's limit holds even for rules that don't, because building checks it at each edge.
+
+## What's only tested
+The tests compare most of these with plain definitions, on generated graphs that are full of parallel edges and self-loops.
+- A whole product and a line graph have every node and edge of their definitions once, and no others.
+- A quotient's translation finds a way whenever there is one, and by the fewest edges.
+- Nodes and edges come in the stated order, and ties between routes, between legs, and between a move and its reverse are broken as stated.
+- Failures have the right details. That covers the counts in `TooLarge`, the positions in a translation's failures, and which fault a restricted product or its prediction names when there are several.
+- Your keys and rules are asked only what they should be, and a changed answer panics with the right words.
+- Making a graph, `node_of`, `node_with`, `dropped_edges` and `network` do what they say. So do `Edge.leads` and `Transition.reversed`, which the proofs rely on for what it means to follow an edge and to reverse a move.
+- The searches end without a panic, and are quick. The scripts in test/ time them on up to millions of edges. Indexes and arithmetic that the compiler can't prove safe are checked at run time.
 
 ## The constructions
-| Call | A node's origin | An edge's origin | `translate(walk)` returns |
+| Call | Its nodes | Its edges | What `translate(walk)` returns |
 |-|-|-|-|
-| `union(left, right, limit)` | `Source`: a side and a node | `Source`: a side and an edge | A side, and the walk there |
-| `union_by_key(left, right, key, policy, limit)` | `Group`: a key and its nodes | The edges that became it | The fewest legs, each an unbroken walk in one original |
-| `complement(graph, limit)` | The same node | `Gap`: a pair with no edge | Not offered, since the original has none of its edges |
-| `product(left, right, kind, limit)` | `Pair`: a node of each | `Move`: what it does in each | A walk in each original |
-| `restricted_product(left, right, kind, starts, limit, allows_pair, allows_move)` | `Pair` | `Move` | A walk in each original |
-| `undirected_restricted_product`, with the same arguments | `Pair` | `Move` | A walk in each original |
-| `power(graph, hops, limit)` | The same node | `Route`: a shortest walk, which `walk_of` spells out | The routes end to end |
-| `line_graph(graph, limit)` | `OldEdge` | `Turn`: two edges and where they meet | The walk along those edges |
-| `quotient(graph, key, policy, limit)` | `Group`: a key and its nodes | The edges that became it | A real walk through those groups, by the fewest edges |
+| `union(left, right, limit)` | Those of both, each named by a `Source` | Those of both, each named by a `Source` | A side, and the same walk there |
+| `union_by_key(left, right, key, policy, limit)` | A `Group` for each key | Those of both, between their groups | The fewest legs, each an unbroken walk in one original |
+| `complement(graph, limit)` | The original's | A `Gap` for each two nodes with no edge | It has no translation, and returns a plain `Graph` |
+| `product(left, right, kind, limit)` | Each `Pair` of their nodes | Each `Move` of that kind | A walk in each original |
+| `restricted_product(left, right, kind, starts, limit, allows_pair, allows_move)` | Each allowed `Pair` that the starts reach | Each allowed `Move` between those | A walk in each original |
+| `power(graph, hops, limit)` | The original's | A `Route` for each two nodes within `hops`, which `walk_of` spells out | The routes end to end |
+| `line_graph(graph, limit)` | An `OldEdge` for each edge | A `Turn` wherever one edge leads on to another | The walk along those edges |
+| `quotient(graph, key, policy, limit)` | A `Group` for each key | The original's, between their groups | A walk through those groups, by the fewest edges |
 
-- `complement` returns a `Graph`, and the others return a value whose `graph` field is one. So a result can go into another construction.
-- A product's `kind` is `:cartesian` (move in one original), `:tensor` (move in both) or `:strong` (either).
-- `key` is a function of a node's number and data, as in `(_, place) => place.district`.
-- `node_of` finds the node that an original's node became in a union, a product or a quotient.
-- A path is a `Walk`, which lists its nodes and its edges. To search a graph, `network()` hands it to Stet's `graph` package, and `Walk.of(path)` takes a shortest path back.
-- `translate` fails with `NotAWalk` if the walk isn't in the derived graph. A quotient's also takes a `from` and a `to`, and fails with `NoSuchNode` if the original doesn't have one of them, or with `NoWayThrough` if only the merging made the walk possible.
-- A union by key's legs each go as far along the walk as they can. Of those that go equally far, it takes the one with the earlier merged edge where they first differ.
-- Combining a directed graph with an undirected one fails with `MixedDirections`, except in a restricted product. `restricted_product` accepts it, and `undirected_restricted_product` fails with `DirectedOriginal`.
+Each has a prediction, such as `power_size`, and fails with `TooLarge` if that's over your `Limit` on nodes or on edges. Combining a directed graph with an undirected one fails with `MixedDirections`, except in a restricted product.
 
-## Making walks from their nodes
-`graph.walk_through(nodes)` makes one walk, by the first of any parallel edges, or fails with `NotAWalk` and the first position that it can't get to. **Each call reads the whole graph,** so hand many lists to `walks_through` together. It returns the same walk or failure for each, in your order:
+A product's `kind` is `:cartesian` to move in one original, `:tensor` to move in both, or `:strong` for either. In a union, a product or a quotient, `node_of` finds what an original's node became.
 
-```stet
-import local/graphops { Graph }
+### Quotients and unions by key
+These merge the nodes that share a key, which is a function of a node's number and data, as in `(_, place) => place.district`. It's called once for each node. Each new edge lists the old edges that became it.
 
-fn main() {
-  roads = Graph<Text, Text>.of(
-    :undirected,
-    ["Mill", "Square", "Harbor"],
-    [(0, 1, "Old Road"), (1, 2, "Quay Street")],
-  )
+A quotient's translation takes one of those edges for each step, and stays inside a group in between. You may give it a `from` and a `to` in the original. It fails with `NoSuchNode` if one isn't there, and with `NoWayThrough` if only the merging made the walk possible.
 
-  trips: List<List<Size>> = [[2, 1, 0], [0, 2]]
-  for number, outcome in roads.walks_through(trips) {
-    match outcome {
-      :walk(walk) => Console.print("Trip {number} takes {walk.edges}")  // Trip 0 takes [1, 0]
-      :not_a_walk(e) => Console.print("Trip {number} fails at {e.position}")  // Trip 1 fails at 1
-    }
-  }
-}
-```
-
-Its time goes by the graph's edges once, plus the trips' steps, and its memory just by the trips. 10,000 short trips in a graph of 2 million edges take well under a second, even through a hub.
-
-## Restricted products
-`restricted_product` builds only the part of a product that your starting pairs can reach, by the pairs and moves that you allow. This one pairs an undirected road map with a directed automaton that says "one toll at most":
-
-```stet
-import local/graphops { Graph, Limit }
-
-fn main() {
-  roads = Graph<Text, Text>.of(
-    :undirected,
-    ["Mill", "Farm", "Square", "Harbor"],
-    [(0, 1, "toll"), (1, 2, "toll"), (0, 2, "free"), (2, 3, "toll")],
-  )
-  tolls = Graph<Text, Text>.of(
-    :directed,
-    ["none paid", "one paid"],
-    [(0, 0, "free"), (0, 1, "toll"), (1, 1, "free")],
-  )
-
-  trips = graphops.restricted_product(
-    roads,
-    tolls,
-    :tensor,
-    [(0, 0)],
-    Limit { nodes: 1000, edges: 10_000 },
-    allows_move: step => {
-      step.move.left is :follows(road)
-        and step.move.right is :follows(rule)
-        and roads.edges[road].data == tolls.edges[rule].data
-    },
-  )
-
-  network = trips.graph.network() else return
-  harbor = trips.node_of(3, 1) else return  // It's none if the pair wasn't reached.
-  path = network.shortest_path(0, harbor, List.filled(trips.graph.edges.size, u32(1))) else return
-  (trip, _) = trips.translate(graphops.Walk.of(path))
-  Console.print(trip.nodes.map(node => roads.nodes[node]).join(", "))  // Mill, Square, Harbor
-}
-```
-
-- `allows_pair` gets a `Pair`. `allows_move` gets a `Transition`, which has the pairs `from` and `to`, and the `move` between them. Those hold numbers, by which a rule looks up data in the originals. A rule that's left out allows everything.
-- A rule may be asked the same thing again, and has to give the same answer. If one doesn't, you still never get a graph that's over your limit: rather than go over it, building panics with "a rule has changed its answer". **A change that leaves the result within your limit may go unnoticed,** and then the result needn't match its prediction or either answer. To sample at random, make the choices first, and have the rule look them up.
-- The result is directed, unless you ask for an undirected one, as below. Each way to follow an undirected edge is a move of its own.
-- The starts are numbered first, and the other pairs and the moves in the order that a breadth-first search finds them. NOTES.md has the exact order.
-- It fails with `NoSuchNode` for the first missing node in the starts, then with `ForbiddenStart` for the first start that `allows_pair` forbids, and then with `TooLarge`.
-- `restricted_product_size` takes the same arguments, including the limit, and fails in the same ways. Both stop searching once they're over the limit, so `TooLarge` has the counts so far.
-- A prediction or a refusal keeps the pairs that it has found, but no edges. Time goes by the originals, the starts and the moves tried from reached pairs, including those that your rules forbid, which the `Limit` doesn't count. Neither time nor memory goes by the whole product. Two robots that keep one or two cells apart on a 100 by 100 floor have 118,004 of its 100,000,000 pairs, which are built in well under a second.
-
-### An undirected result
-`undirected_restricted_product` and `undirected_restricted_product_size` take the same arguments. A move and its reverse share one edge, so the result can go into a union with your other undirected graphs:
+### Restricted products
+A restricted product has only what your starting pairs can reach, by the pairs and moves that you allow. This one has two robots that never share a room or a doorway:
 
 ```stet
 import local/graphops { Graph, Limit }
@@ -136,100 +103,56 @@ fn main() {
     [(0, 1, "door"), (1, 2, "door"), (1, 3, "hatch")],
   )
 
-  // Two robots never share a room, or a doorway.
-  robots = graphops.undirected_restricted_product(
+  robots = graphops.restricted_product(
     hall,
     hall,
     :strong,
     [(0, 2)],
-    Limit { nodes: 12, edges: 18 },  // The directed result has 36 edges.
+    Limit { nodes: 1000, edges: 10_000 },
     allows_pair: pair => pair.left != pair.right,
     allows_move: step => step.move.left is :stays(_) or step.move.left != step.move.right,
   )
 
-  (first, _) = robots.translate(robots.graph.walk_through([11, 8, 4, 1, 0]))
-  rooms = first.nodes.map(node => hall.nodes[node])
-  Console.print(rooms.join(", "))  // East, Middle, Siding, Middle, West
+  // node_of is none for a pair that wasn't reached.
+  if robots.node_of(2, 0) is not none { Console.print("They can swap ends.") }
 }
 ```
 
-- The nodes and their numbers are those of the directed result, so `node_of` gives the same answers. A walk translates whichever way it follows an edge.
-- Each move in turn makes an edge with its own ends and origin, unless its reverse was found earlier. The reverse, `step.reversed()`, goes back between the same two pairs by the same edges of the originals.
-- The limit, the prediction and a refusal's counts go by these undirected edges. A prediction or a refusal still keeps no edges. The two robots on a 100 by 100 floor need 741,688 edges instead of 1,483,376, and are built in well under a second.
-- If either original is directed, it fails with `DirectedOriginal`, before your starts are looked at. Then it fails as the directed one does.
-- **Your rules have to allow the reverse of each move that's reached.** If they don't, and the size fits, it fails with `OneWayMove`, which names the first such move. An undirected edge would let a path make the move that you forbade, so use the directed result for rules like that.
+`allows_pair` gets a `Pair`, and `allows_move` gets a `Transition`, which has two pairs and the move between them. Those hold numbers, by which a rule can look up data in the originals. A rule that you leave out allows everything.
 
-## Sizes and limits
-Each construction has a function that predicts its exact size, such as `product_size(left, right, kind)`. If that's over the `Limit` on nodes or on edges, the construction fails with `TooLarge`. Except for a restricted product's, a prediction or a refusal only takes memory in proportion to the originals. Its time is about in proportion too, except that a power has to search from every node.
+**A rule may be asked the same thing any number of times, and has to give the same answer.** If it doesn't, building panics with "a rule has changed its answer" rather than go over your limit. A change that stays within the limit may go unnoticed, and then the result needn't match its prediction or either answer. To sample at random, make the choices first, and have the rule look them up.
 
-A power's time depends little on how the nodes are numbered, or on the size of the graph around a dense part. With 3,000 nodes that are all joined, anywhere among 200,000 others, a power of 2 hops is predicted in a second or two. Building searches twice, and takes about twice as long. A refusal stops counting once it's over the limit. **These powers stay slow:**
-- **One with billions of edges,** since `power_size` visits each pair that it counts. A star of 100,000 leaves takes over a minute to predict at 2 hops, though `power` refuses a limit of a million edges at once.
-- **One with a dense part of more than about 4,000 nodes,** since the time goes by the cube of that number. 6,000 nodes that are all joined, in a larger graph, take 20 seconds to predict.
-- **One with many ways between the same nodes, but no tight clusters.** At worst, the search from each node reads every edge within its reach. A part of 5,000 nodes that each have 200 random neighbors takes 10 seconds to predict at 3 hops.
+The result is directed, so each way to follow an undirected edge is a move of its own. The originals may differ in direction, as a road map and an automaton do. The starts are numbered first, and the rest in the order that a breadth-first search finds them. It fails with `NoSuchNode` if a start has a missing node, then with `ForbiddenStart` if `allows_pair` forbids one, and then with `TooLarge`. `restricted_product_size` takes the same arguments, including the limit, and fails in the same ways.
 
-A translation's time goes by the walk and its result, except that a quotient's searches a group each time that the walk comes to it, and the `Limit` doesn't cover that. A thousand steps between two groups of 50,000 nodes can take gigabytes.
+`undirected_restricted_product` and its prediction also take the same arguments. The nodes are the same, but a move shares one edge with its reverse, which goes back between the same pairs by the same edges of the originals. It fails first with `DirectedOriginal` if either original is directed, and then as the directed one does. **Your rules have to allow the reverse of each move that's reached,** or it fails last with `OneWayMove`. For rules that don't, use the directed result.
 
-A union by key's translation also searches, unless taking the first merged edge that carries on gets it through the whole walk in one leg. That takes time and memory up to the number of edges merged behind each step, added up over the steps, and the `Limit` doesn't cover it either. It matters when a long walk keeps repeating a heavily merged step: 20,000 steps between two keys, over a chain of 10,000 edges that alternates between them, take 3 seconds and most of a gigabyte.
+### Walks from their nodes
+`graph.walk_through(nodes)` makes a walk from its nodes alone, or fails with `NotAWalk`. **Each call reads the whole graph,** so hand many lists to `graph.walks_through(trips)` together. That reads the graph once, needs memory only for the trips, and returns `:walk(walk)` or `:not_a_walk(failure)` for each in your order.
 
 ## Parallel edges and self-loops
 | Construction | Parallel edges | Self-loops |
 |-|-|-|
-| `union` | Kept | Kept |
-| `product` | Each makes its own edges | Each is a move. Two undirected edges make two moves in both, or one if either is a self-loop |
-| `restricted_product` | Each makes its own edges | Each is followed in just one way, and isn't the same as staying put |
-| `undirected_restricted_product` | Each makes its own edges | The same, and a move from a pair to itself is one self-loop |
-| `line_graph` | Each is a node. Undirected ones are joined once at each shared end | Each is a node. A directed one also leads to itself |
-| `complement`, `power` | Count as one, and none are made | Ignored, and none are made |
-| `quotient`, `union_by_key` | Your `Policy` says `:keep` or `:merge` | Your `Policy` says `:keep` or `:drop` |
+| `union` | They're kept. | They're kept. |
+| `product` | Each makes its own edges. | Each is a move. Two undirected edges make two moves in both, or one if either is a self-loop. |
+| `restricted_product` | Each makes its own edges. | Each is followed in just one way, and isn't the same as staying put. |
+| `undirected_restricted_product` | Each makes its own edges. | The same holds, and a move from a pair to itself is one self-loop. |
+| `line_graph` | Each is a node. Undirected ones are joined once at each shared end. | Each is a node. A directed one also leads to itself. |
+| `complement`, `power` | They count as one, and none are made. | They're ignored, and none are made. |
+| `quotient`, `union_by_key` | Your `Policy` says `:keep` or `:merge`. | Your `Policy` says `:keep` or `:drop`. |
 
-`graphops.keep_all` and `graphops.simple` are the usual policies, and `dropped_edges()` lists what one dropped. For a different policy in another construction, call `simplify(graph, policy, limit)` before or after it. That's a quotient that merges no nodes.
+`graphops.keep_all` and `graphops.simple` are the usual policies, and `dropped_edges()` lists what one dropped. For a different policy in another construction, call `simplify(graph, policy, limit)` before or after it. That's a quotient that merges no nodes, and it has no prediction.
 
-## What's proved
-These hold for every call that returns, so they don't rule out a panic or a call that never ends. The proofs are checked with Ints as the data and the keys, for any `key` that depends only on a node's number and data, and for any rules that always give the same answers. That a restricted product is within your limit is also proved for rules that change their answers, because building checks it at each edge.
+## Time and memory
+Most constructions build millions of edges in about a second. A prediction or a refusal takes time and memory in proportion to the originals, and a translation's time goes by the walk and its result. The exceptions are below.
 
-**Sizes**
-- No result is over the limit, and a refused construction never starts to build its result.
-- The predicted counts are exactly the result's, and a construction is refused for its size only if they're over the limit. `simplify` has no prediction. The size that it refuses is over your limit, but that it's the right size is only tested.
-- A restricted product's prediction succeeds exactly when building it does, whether the result is directed or undirected.
+**Some powers stay slow.** A power searches from every node, once to count and again to build, though a refusal stops counting once it's over the limit. The nodes' numbering matters little, and 3,000 nodes that are all joined, among 200,000 others, take a second or two to predict at 2 hops. These take longer:
+- `power_size` visits each pair that it counts, so billions of edges are slow. A star of 100,000 leaves takes over a minute at 2 hops.
+- A dense part's time goes by the cube of its nodes, which matters above about 4,000. In a larger graph, 6,000 that are all joined take 20 seconds to predict.
+- With many routes but no tight clusters, each search may read every edge within its reach. A part of 5,000 nodes with 200 random neighbors each takes 10 seconds to predict at 3 hops.
 
-**Why building a restricted product fails.** There are no other failures than these:
-- `DirectedOriginal`, exactly when you ask for an undirected result and an original is directed.
-- Otherwise `NoSuchNode`, exactly when a start has a missing node.
-- Otherwise `ForbiddenStart`, exactly when your rule forbids a start.
-- `TooLarge`, whose counts are over the limit, and no more than the finished result would have.
-- `OneWayMove`, only for an undirected result. It names a real move from a reached pair, which you allow while you forbid its reverse.
+**The limit doesn't cover these:**
+- A restricted product tries every move from the pairs that it reaches, including those that your rules forbid. Its prediction or refusal keeps those pairs, but no edges. Neither time nor memory goes by the whole product.
+- A quotient's translation searches a group each time that the walk comes to it. A thousand steps between two groups of 50,000 nodes can take gigabytes.
+- A union by key's translation looks ahead, unless taking the first merged edge that carries on gets through the whole walk in one leg. That takes time and memory up to the edges merged behind each step, added up over the steps. 20,000 steps between two keys, over a chain of 10,000 edges that alternates between them, take 3 seconds and most of a gigabyte.
 
-**Origins**
-- A disjoint union names each node and edge of both originals once, and each edge joins what its origin does.
-- In a product or a line graph, every node names something real, and every edge joins what its origin says.
-- A restricted product has the starts, and every allowed move to an allowed pair from each pair that it has. Each pair and move is there once, and is real and allowed, and each move is of the product's kind. Each pair is a start, or has a move into it from an earlier pair.
-- An undirected restricted product has the same nodes as the directed one, in the same order. A move and its reverse are there as one edge, and each edge is allowed both ways.
-- A complement and a power have the original's nodes, and no self-loops or parallel edges. A complement joins two nodes exactly when the original doesn't. A power joins them exactly when a walk of at most `hops` edges does, and its route is a real walk between them, and a shortest one.
-- A quotient, `simplify` and a union by key have one group for each key that occurs, whose members are exactly the nodes with that key. Each old edge is either a self-loop that the policy drops, or is named by exactly one new edge, which joins the groups of its ends. A new edge names at least one old edge: just one with `:keep`, and with `:merge` no two new edges are parallel.
-
-**Making walks.** `walk_through` and `walks_through` give the same walk or the same failure for the same nodes. The walk is real, has those nodes, and takes the first edge from each to the next. A failure names the first position that no walk could get to.
-
-**Translations.** Each fails with `NotAWalk` exactly when the walk isn't in the derived graph, and only a quotient's can fail otherwise. That fails with `NoSuchNode` exactly when the walk is good and `from` or `to` isn't a node of the original, and names the first that isn't. What a translation returns is a real walk in the original, and goes the same way:
-
-| From | The walk that's returned |
-|-|-|
-| A disjoint union | Has the same nodes and edges |
-| A product, whole or restricted | Starts and ends at the right nodes, and takes the edges that the moves follow, in order |
-| A line graph | Takes the edges that were visited and makes the same turns, in order. It has no other edge, except to come back along one for a second turn at the same node |
-| A power | Passes the same nodes in order, each a route's length after the last |
-| A quotient | Takes an edge behind each step in order, stays inside a group between them, and keeps to `from` and `to` |
-| A union by key | Is in legs that take an edge behind each step in order, from and to the right groups, and no other edge. No such legs could be fewer, and a walk with no steps has one. A leg may start at a different node from the one that the last ended at, even in the same original |
-
-## What's only tested
-Most of these are compared with plain definitions, on generated graphs that are full of parallel edges and self-loops.
-- That a whole product and a line graph have every node and edge of their definitions, each once, and no others.
-- That a quotient's translation finds a way whenever there is one, and by the fewest edges.
-- The order of a restricted product's nodes and edges, which of a move and its reverse gives an undirected edge its ends, which missing node, forbidden start or one-way move it names, that `TooLarge` comes before `OneWayMove`, that its prediction fails with the same failure, what its rules are asked, and what the panic says when one changes its answer.
-- The exact sizes that `TooLarge` reports, including `simplify`'s, and the positions that a translation's `NotAWalk` and `NoWayThrough` report.
-- The order of merged nodes and edges and of a power's edges, and which of several shortest walks or parallel edges a route takes.
-- Which legs a union by key returns, of those that are equally few.
-- How long anything takes, and that the search in a quotient's or a union by key's translation ends without a panic.
-- `node_of`, `node_with`, `dropped_edges`, `network`, and making a graph.
-- `Edge.leads`, which says what following an edge means, for both the code and the proofs, and `Transition.reversed`, which does the same for a move's reverse.
-
-test/large.stet also runs each construction on millions of edges, where each takes about a second or less, and translates some long walks. test/crowds.stet checks that hubs and merged edges don't slow translations down, and test/restricted.stet that a restricted product's time doesn't go by the whole product. test/powers_of_dense_graphs.stet times powers of dense graphs, and test/powers_of_fixed_clusters.stet and test/powers_of_random_clusters.stet time those of large graphs with dense parts, under several numberings. test/trips.stet times making many walks. Indexes and arithmetic that the compiler can't prove safe are checked at run time.
+NOTES.md has the finer rules, such as the order of each result and what each failure reports.
