@@ -1,7 +1,6 @@
 // Restricted products in which a move and its reverse share one undirected edge.
 //
-// The claims here repeat some of `restricted_product`'s, since a caller's proof only sees those of
-// the function that it calls.
+// The claims here repeat some of `restricted_product`'s, so that each states all that it promises.
 
 part of graphops
 
