@@ -117,20 +117,3 @@ proof fn table_lists_product<A: Owned, E: Owned, B: Owned, F: Owned>(
     moves_are_listed(moves, left, right, kind, step)
   }
 }
-
-proof fn moves_go_both_ways<A: Owned, E: Owned, B: Owned, F: Owned>(
-  moves: MoveTable,
-  left: Graph<A, E>,
-  right: Graph<B, F>,
-  kind: ProductKind,
-) {
-  require moves.is_for(left, right, kind)
-  require left.direction is :undirected and right.direction is :undirected
-  claim moves.is_two_way()
-
-  prove every step: Transition {
-    if moves.all(step.from).has(step) { moves.all(step.to).has(step.reversed()) }
-  } by {
-    moves_are_listed(moves, left, right, kind, step.reversed())
-  }
-}

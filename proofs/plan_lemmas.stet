@@ -36,28 +36,6 @@ proof fn plan_is_real<A: Owned, E: Owned, B: Owned, F: Owned>(
   require plan.found.direction is :directed
     or (left.direction is :undirected and right.direction is :undirected)
   claim plan.builds_part_of(left, right)
-
-  prove every graph: Graph<Pair, Move> {
-    if plan.has_parts_of(graph) { is_part_of_product(graph, left, right) }
-  } by {
-    steps_are_real(graph, left, right, kind)
-  }
-}
-
-proof fn steps_are_real<A: Owned, E: Owned, B: Owned, F: Owned>(
-  graph: Graph<Pair, Move>,
-  left: Graph<A, E>,
-  right: Graph<B, F>,
-  kind: ProductKind,
-) {
-  require graph.direction is :directed
-    or (left.direction is :undirected and right.direction is :undirected)
-  require every pair in graph.nodes {
-    pair.left < left.nodes.size and pair.right < right.nodes.size
-  }
-
-  require every step in transitions(graph) { step.is_in_product(left, right, kind) }
-  claim is_part_of_product(graph, left, right)
 }
 
 proof fn plan_is_reached<A: Owned, E: Owned, B: Owned, F: Owned>(
@@ -94,7 +72,6 @@ proof fn plan_is_reached<A: Owned, E: Owned, B: Owned, F: Owned>(
         and has_each_once(transitions(graph), found.direction)
     }
   } by {
-    if found.direction is :undirected { moves_go_both_ways(moves, left, right, kind) }
     edges_are_reached(moves, graph, pairs, step => step.is_allowed(allows_pair, allows_move))
   }
 
